@@ -1,0 +1,148 @@
+// Reads the name on a find's line. A name that isn't understood in full is refused, since the part
+// that's left over might be a mark of doubt.
+import unicode
+
+// How far a find was identified. A group is anything above a genus, such as a family.
+pub type Taxon = group | genus(Text) | species(Species)
+
+pub data Species { genus: Text, epithet: Text }
+
+pub fn Species.name(self) -> Text { "{@genus} {@epithet}" }
+
+pub data Identification { taxon: Taxon, is_doubtful: Bool }
+
+const doubt_signs: List<Text> = ["(?)", "?", "\"", "'", "“", "”", "‘", "’"]
+
+const doubt_phrases: List<List<Text>> = [
+  ["cf"],
+  ["aff"],
+  ["nr"],
+  ["ex", "gr"],
+  ["s", "l"],
+  ["sensu", "lato"],
+]
+
+// These say something about a name, but cast no doubt on it.
+const neutral_phrases: List<List<Text>> = [
+  ["n", "sp"],
+  ["sp", "nov"],
+  ["s", "s"],
+  ["sensu", "stricto"],
+]
+
+const family_endings: List<Text> = ["idae", "inae", "aceae"]
+
+pub fn parse(written: Str) -> Identification? {
+  words = words_without_signs(written)
+  unhedged = without_phrases(words, doubt_phrases)
+  is_doubtful = doubt_signs.any(sign => written.contains(sign)) or unhedged.size < words.size
+  taxon = try parse_taxon(without_phrases(unhedged, neutral_phrases))
+  Identification { taxon, is_doubtful }
+}
+
+// Reads just a genus and an epithet, with no marks.
+pub fn parse_species(written: Str) -> Species? {
+  [genus, epithet] = unicode.words(written) else return none
+  if is_genus(genus) and is_epithet(epithet) { Species { genus, epithet } } else { none }
+}
+
+// A period ends a word, so that "cf.horridus" is two.
+fn words_without_signs(written: Str) -> List<Text> {
+  var text = written.replace(".", ". ")
+  for sign in doubt_signs {
+    if text.contains(sign) { text = text.replace(sign, " ") }
+  }
+
+  unicode.words(text).map(word => copy word)
+}
+
+fn is_keyword(word: Str, keyword: Str) -> Bool {
+  word.trim_suffix(".").equals_no_case_ascii(keyword)
+}
+
+fn starts_with_phrase(words: [Text], phrase: [Text]) -> Bool {
+  if words.size < phrase.size { return false }
+  for at, keyword in phrase {
+    if not is_keyword(words[at], keyword) { return false }
+  }
+
+  true
+}
+
+fn is_phrase(words: [Text], phrase: [Text]) -> Bool {
+  words.size == phrase.size and starts_with_phrase(words, phrase)
+}
+
+fn without_phrases(words: [Text], phrases: [List<Text>]) -> List<Text> {
+  var kept = List<Text>(), at = 0
+  while at < words.size {
+    if phrases.first_where(phrase => starts_with_phrase(words[at..], phrase)) is some(found) {
+      at += found.size
+    } else {
+      kept.push(words[at])
+      at += 1
+    }
+  }
+
+  kept
+}
+
+fn parse_taxon(words: [Text]) -> Taxon? {
+  name = try words.first()
+  if not is_capitalized(name) { return none }
+  rest = if words.get(1) is some(word) and is_subgenus(word) { words[2..] } else { words[1..] }
+
+  if is_phrase(rest, ["indet"]) or is_phrase(rest, ["gen", "et", "sp", "indet"]) { return :group }
+  if rest.is_empty() or is_unnamed_species(rest) {
+    return if is_genus(name) { :genus(name) } else { :group }
+  }
+
+  if not is_genus(name) { return none }
+  :species(Species { genus: name, epithet: try find_epithet(name, rest) })
+}
+
+// Accepts "sp.", "spp.", "sp. indet." and informal labels such as "sp. A" and "sp. 2".
+fn is_unnamed_species(words: [Text]) -> Bool {
+  match words {
+    [word] => is_keyword(word, "sp") or is_keyword(word, "spp")
+    [word, label] => is_keyword(word, "sp") and (is_keyword(label, "indet") or is_label(label))
+    else => false
+  }
+}
+
+// What's left of "Aus sp. cf. A. bus" repeats the genus before the epithet.
+fn find_epithet(genus: Str, words: [Text]) -> Text? {
+  rest = if words.size > 1 and is_keyword(words[0], "sp") { words[1..] } else { words }
+  match rest {
+    [epithet] if is_epithet(epithet) => epithet
+    [again, epithet] if is_epithet(epithet) and stands_for(again, genus) => epithet
+    else => none
+  }
+}
+
+fn stands_for(word: Str, genus: Str) -> Bool {
+  word == genus
+    or (word.strip_suffix(".") is some(start) and start != "" and genus.starts_with(start))
+}
+
+fn is_capitalized(word: Str) -> Bool {
+  word.size >= 2 and word[0] is 'A'..='Z' and word.bytes[1..].all(letter => letter is 'a'..='z')
+}
+
+fn is_genus(word: Str) -> Bool {
+  is_capitalized(word) and not family_endings.any(ending => word.ends_with(ending))
+}
+
+fn is_subgenus(word: Str) -> Bool {
+  word.strip_prefix("(")?.strip_suffix(")") is some(inner) and is_capitalized(inner)
+}
+
+fn is_epithet(word: Str) -> Bool {
+  word.size >= 2
+    and word.split('-').all(part => part != "" and part.bytes.all(letter => letter is 'a'..='z'))
+    and word is not "sp" | "spp" | "indet"
+}
+
+fn is_label(word: Str) -> Bool {
+  word.bytes.all(byte => byte.is_digit()) or (word.size == 1 and word[0] is 'A'..='Z')
+}

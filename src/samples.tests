@@ -1,0 +1,10 @@
+// Tables that several tests share.
+
+pub const intervals_csv = """
+  name,start_ma,end_ma
+  Danian,66,61.6
+  Maastrichtian,72.1,66
+  Campanian,83.6,72.1
+  Santonian,86.3,83.6
+  Late Cretaceous,100.5,66
+  """
