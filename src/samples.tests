@@ -8,3 +8,9 @@ pub const intervals_csv = """
   Santonian,86.3,83.6
   Late Cretaceous,100.5,66
   """
+
+pub const renamings_csv = """
+  old_name,new_name
+  Manospondylus gigas,Dynamosaurus imperiosus
+  Dynamosaurus imperiosus,Tyrannosaurus rex
+  """

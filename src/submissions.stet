@@ -1,0 +1,121 @@
+// Reads contributors' files, in which each site's header is followed by what was found there.
+import unicode
+import ./finds { Find, Site }
+import ./names { Identification, Taxon }
+import ./renamings { Renamings }
+import ./timescale { Timescale }
+
+// A line that was left out, and why.
+pub data Rejection { line: Int, reason: Reason }
+
+pub type Reason =
+  | bad_header
+  | unknown_age(Text)
+  | ambiguous_age(Text)
+  | bad_name(Text)
+  | bad_name_or_header(Text)
+  | no_header
+  | below_bad_header(line: Int)
+  | circular_name(Text)
+
+pub fn Reason.message(self) -> Text {
+  match self {
+    :bad_header => "a header has to read 'site NAME | AGE'"
+    :unknown_age(age) => "'{age}' isn't an interval in the table, or a range of two"
+    :ambiguous_age(age) => "'{age}' could be more than one range of intervals"
+    :bad_name(written) => "can't read the name '{written}'"
+    :bad_name_or_header(written) => "can't read '{written}' as a name or as a site's header"
+    :no_header => "left out, as it comes before any site's header"
+    :below_bad_header(line) => "left out, as its site is unknown until line {line} is mended"
+    :circular_name(name) => "left out, as the renamings of {name} go round in a circle"
+  }
+}
+
+pub data Submission { finds: List<Find> = [], rejections: List<Rejection> = [] }
+
+// The site that the next find belongs to.
+type Heading = missing | unusable(line: Int) | site(Frozen<Site>)
+
+pub fn parse(file: Str, text: Str, scale: Timescale, renamings: Renamings) -> Submission {
+  var submission = Submission {}, heading = Heading.missing
+  for index, raw in text.replace("\r\n", "\n").replace("\r", "\n").lines() {
+    number = index + 1
+    line = raw.trim_prefix("\u{feff}")  // Files that were joined have these in the middle too.
+    content = unicode.trim(line.cut('#').0)
+    if content.is_empty() { continue }
+
+    {
+      if looks_like_header(content) {
+        heading = :site(Frozen.of(parse_header(file, line, scale)))
+      } else {
+        found = parse_name(content, is_indented: not line.starts_with(content))
+        submission.finds.push(Find {
+          site: heading.usable_site(),
+          line: number,
+          written: unicode.words(content).join(" "),
+          taxon: counted_taxon(found.taxon, renamings),
+          is_doubtful: found.is_doubtful,
+        })
+      }
+    } catch reason {
+      if reason.ends_site() { heading = :unusable(number) }
+      submission.rejections.push(Rejection { line: number, reason })
+    }
+  }
+
+  submission
+}
+
+// Whether the line may have been meant as a header. If so, the finds below it mustn't be given to
+// the site above it.
+fn Reason.ends_site(self) -> Bool {
+  match self {
+    :bad_header | :unknown_age(_) | :ambiguous_age(_) | :bad_name_or_header(_) => true
+    :bad_name(_) | :no_header | :below_bad_header(_) | :circular_name(_) => false
+  }
+}
+
+fn Heading.usable_site(self) -> Frozen<Site> {
+  match self {
+    :site(site) => site
+    :missing => fail Reason.no_header
+    :unusable(line) => fail Reason.below_bad_header(line)
+  }
+}
+
+// Either sign is enough, so that a header with one slip in it is still known for one.
+fn looks_like_header(content: Str) -> Bool {
+  content.has('|') or after_keyword(content) is not none
+}
+
+fn after_keyword(text: Str) -> Str? {
+  (keyword, rest) = unicode.split_prefix_where(unicode.trim(text), c => not c.is_space())
+  if keyword.equals_no_case_ascii("site") { rest } else { none }
+}
+
+// A comment can't begin until after the first bar, since a site may be called "Quarry #3".
+fn parse_header(file: Str, line: Str, scale: Timescale) -> Site {
+  (start, some(rest)) = line.cut('|') else fail Reason.bad_header
+  name = unicode.words(after_keyword(start) else fail Reason.bad_header).join(" ")
+  written_age = unicode.trim(rest.cut('|').0.cut('#').0)
+  if name.is_empty() or written_age.is_empty() { fail Reason.bad_header }
+
+  age = scale.resolve(written_age) catch e {
+    match e {
+      :unknown => fail Reason.unknown_age(written_age)
+      :ambiguous => fail Reason.ambiguous_age(written_age)
+    }
+  }
+
+  Site { file, name, age }
+}
+
+fn parse_name(content: Str, is_indented: Bool) -> Identification {
+  if names.parse(content) is some(found) { return found }
+  fail if is_indented { Reason.bad_name(content) } else { Reason.bad_name_or_header(content) }
+}
+
+fn counted_taxon(taxon: Taxon, renamings: Renamings) -> Taxon {
+  :species(species) = taxon else return taxon
+  :species(renamings.latest_name(species) else fail Reason.circular_name(species.name()))
+}

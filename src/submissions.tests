@@ -1,0 +1,72 @@
+import ./samples
+
+fn submit(text: Str) -> Submission {
+  renamings = Renamings.parse("{samples.renamings_csv}\nOus ous,Ous ous")
+  parse("in", text, Timescale.parse(samples.intervals_csv), renamings)
+}
+
+fn Submission.placed(self) -> List<Text> {
+  @finds.map(find => "{find.line} {find.genus() else "-"} {find.site.name} {find.site.age.name}")
+}
+
+test "each find takes the age of the header above it" {
+  lines: List<Text> = [
+    "\u{feff}# Summer's work",
+    "site Quarry #3 | campanian | Alberta | 2026",
+    "  Aus bus  # one tooth | worn?",
+    "",
+    "SITE B|Campanian-Danian # roughly",
+    "Cus sp.",
+    "\tTheropoda indet.",
+  ]
+  submission = submit(lines.join(each("\n", "\r\n", "\r")))
+  expect submission.placed()
+    == ["3 Aus Quarry #3 Campanian", "6 Cus B Campanian to Danian", "7 - B Campanian to Danian"]
+  expect submission.finds.all(find => not find.is_doubtful)
+  expect submission.rejections == []
+}
+
+test "a renamed species moves to its latest genus, and keeps its doubt" {
+  submission =
+    submit("site A | Danian\nManospondylus gigas\nManospondylus cf. gigas\nManospondylus sp.")
+  expect submission.placed()
+    == ["2 Tyrannosaurus A Danian", "3 Tyrannosaurus A Danian", "4 Manospondylus A Danian"]
+  expect submission.finds.map(find => find.is_doubtful) == [false, true, false]
+}
+
+test "finds below a damaged header aren't given to the site above it" {
+  (header, reason) = each(
+    ("site B | Jurassic", Reason.unknown_age("Jurassic")),
+    ("site B Campanian", Reason.bad_header),
+    ("  site B Campanian", Reason.bad_header),
+    ("  stie B | Campanian", Reason.bad_header),
+    ("site | Campanian", Reason.bad_header),
+    ("site B |", Reason.bad_header),
+    ("Locality 5: Campanian", Reason.bad_name_or_header("Locality 5: Campanian")),
+  )
+  submission = submit("site A | Danian\n{header}\n  Aus bus\nsite C | Santonian\n  Cus dus")
+  expect submission.placed() == ["5 Cus C Santonian"]
+  expect submission.rejections
+    == [Rejection { line: 2, reason }, Rejection { line: 3, reason: :below_bad_header(2) }]
+}
+
+test "an indented name that can't be used loses only its own line" {
+  (name, reason) =
+    each(("T. rex", Reason.bad_name("T. rex")), ("Ous ous", Reason.circular_name("Ous ous")))
+  submission = submit("site A | Danian\n  {name}\n  Aus bus")
+  expect submission.placed() == ["3 Aus A Danian"]
+  expect submission.rejections == [Rejection { line: 2, reason }]
+}
+
+test "a find needs a header" {
+  expect submit("Aus bus") == Submission { rejections: [Rejection { line: 1, reason: :no_header }] }
+}
+
+test "any line below a header is a find, a header, a comment or a rejection" (line: Text) {
+  if line.has('\n') or line.has('\r') { return }
+  submission = submit("site A | Danian\n{line}")
+  is_ignored = unicode.trim(line.trim_prefix("\u{feff}").cut('#').0).is_empty()
+  is_header = submit("{line}\nAus bus").finds.size == 1
+  expect submission.finds.size + submission.rejections.size
+    == if is_ignored or is_header { 0 } else { 1 }
+}
