@@ -1,0 +1,2 @@
+old_name,new_name
+Manospondylus gigas,Tyrannosaurus rex

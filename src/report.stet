@@ -1,0 +1,113 @@
+// Lays out the results as tables.
+import unicode
+import ./counts
+import ./finds { Find }
+import ./ranges { Appearance, Genus, Range }
+import ./spans { Span, format_ma }
+import ./timescale { Interval }
+
+pub table Section | title: Str {
+  ranges          | "Ranges (in millions of years ago)"
+  appearances     | "First and last appearances"
+  counts          | "Genera per interval"
+}
+
+data Column { heading: Text, align: unicode.Align }
+
+// An empty cell means that there's no such value.
+pub type Table { columns: List<Column>, rows: List<List<Text>> }
+
+fn words(headings: [Text]) -> List<Column> {
+  headings.map(heading => Column { heading, align: :left })
+}
+
+fn numbers(headings: [Text]) -> List<Column> {
+  headings.map(heading => Column { heading, align: :right })
+}
+
+fn span_cells(span: Span) -> List<Text> { [format_ma(span.older), format_ma(span.younger)] }
+
+fn range_cells(range: Range?) -> List<Text> {
+  known = range else return ["", ""]
+  [format_ma(known.older), format_ma(known.younger)]
+}
+
+fn source(find: Find) -> Text { "{find.site.file}:{find.line}" }
+
+fn age_name(appearance: Appearance, finds: [Find]) -> Text {
+  appearance.records(finds).first()?.site.age.name else ""
+}
+
+fn range_table(genera: [Genus]) -> Table {
+  columns = words(["genus", "certain_first", "certain_last"])
+    + numbers(["certain_from", "certain_to", "possible_from", "possible_to", "finds", "doubtful"])
+  rows = genera.map(genus => {
+    var row: List<Text> = [genus.name]
+    row.push(age_name(:certain_first, genus.finds))
+    row.push(age_name(:certain_last, genus.finds))
+    row += range_cells(ranges.certain_range(genus.finds))
+    row += range_cells(ranges.possible_range(genus.finds))
+    row.push("{genus.finds.size}")
+    row.push("{genus.finds.count(find => find.is_doubtful)}")
+    row
+  })
+
+  Table { columns, rows }
+}
+
+fn appearance_table(genera: [Genus]) -> Table {
+  columns = words(["genus", "appearance", "age"])
+    + numbers(["from", "to"])
+    + words(["site", "written", "source"])
+  var rows = List<List<Text>>()
+  for genus in genera {
+    for appearance in Appearance.all {
+      for record in appearance.records(genus.finds) {
+        var row: List<Text> = [genus.name, appearance.label, record.site.age.name]
+        row += span_cells(record.span())
+        row += [record.site.name, record.written, source(record)]
+        rows.push(row)
+      }
+    }
+  }
+
+  Table { columns, rows }
+}
+
+fn count_table(genera: [Genus], intervals: [Interval]) -> Table {
+  columns = words(["interval"]) + numbers(["from", "to", "certain", "doubtful", "range_through"])
+  var rows = List<List<Text>>()
+  for at, count in counts.count_genera(genera, intervals.map(interval => interval.span)) {
+    var row: List<Text> = [intervals[at].name]
+    row += span_cells(intervals[at].span)
+    row += ["{count.certain}", "{count.doubtful}", "{count.range_through}"]
+    rows.push(row)
+  }
+
+  Table { columns, rows }
+}
+
+pub data Results { genera: List<Genus>, intervals: List<Interval> }
+
+pub fn Results.table(self, section: Section) -> Table {
+  match section {
+    :ranges => range_table(@genera)
+    :appearances => appearance_table(@genera)
+    :counts => count_table(@genera, @intervals)
+  }
+}
+
+pub fn Results.text(self, sections: [Section]) -> Text {
+  sections.map(section => "{section.title}\n{@table(section).aligned()}").join("\n")
+}
+
+fn Table.headings(self) -> List<Text> { @columns.map(column => column.heading) }
+
+fn Table.aligned(self) -> Text {
+  var lines: List<List<Text>> = [@headings()]
+  for row in @rows {
+    lines.push(row.map(cell => if cell.is_empty() { "-" } else { cell }))
+  }
+
+  unicode.format_table(lines, @columns.map(column => column.align))
+}
