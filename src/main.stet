@@ -3,7 +3,6 @@ import cli
 import io
 import printf
 import ./finds { Find }
-import ./ranges
 import ./renamings { Renamings }
 import ./report { Results, Section }
 import ./submissions
@@ -16,12 +15,15 @@ data Options {
   intervals: cli.File,                // a CSV table with the columns name, start_ma and end_ma
   renamings: cli.File?,               // a CSV table with the columns old_name and new_name
   submissions: List<cli.FileOrDash>,  // lines such as "site NAME | AGE", each followed by its finds
-}
+  section: Section?,                  // print only this table
+  csv: Bool,                          // print that table as CSV
+} where section is not none or not csv, "--csv needs --table"
 
 Options is cli.Cli {
   intervals as "-i --intervals FILE",
   renamings as "-r --renamings FILE",
-  submissions as "SUBMISSION"
+  submissions as "SUBMISSION",
+  section as "-t --table"
 }
 
 table Outcome | exit_code: u8 {
@@ -84,6 +86,11 @@ fn read_inputs(options: Options) -> Inputs {
   inputs
 }
 
+fn format_results(results: Results, options: Options) -> Text {
+  section = options.section else return results.text(report.usual_sections)
+  if options.csv { results.csv(section) } else { results.text([section]) }
+}
+
 fn run(options: Options) -> Outcome {
   inputs = read_inputs(options) catch e {
     match e {
@@ -95,8 +102,7 @@ fn run(options: Options) -> Outcome {
   }
 
   for problem in inputs.problems { problem.print() }
-  results = Results { genera: ranges.by_genus(inputs.finds), intervals: inputs.scale.intervals() }
-  output = results.text(Section.all)
+  output = format_results(Results(take inputs.finds, inputs.scale.intervals()), options)
   io.with_stdout(add => add(output)) catch e {
     Log.line("fossil-ranges: the output is incomplete: {e}")
     return :output_lost

@@ -1,4 +1,5 @@
 // These tests run the real main on a simulated machine.
+import csv
 import server/scenarios { CommandResult, run_command, start_command, write_file }
 
 const example_intervals: Str = embed "../example/intervals.csv"
@@ -104,5 +105,44 @@ test "a reader that goes away ends the tool with 141" with scenarios {
     process = start_command("-i i.csv example/finds.txt")
     process.close_output()
     expect process.wait_for_exit(1m) == 141
+  })
+}
+
+test "one table can be printed by itself" with scenarios {
+  (name, position) = each(("ranges", 0), ("appearances", 1), ("counts", 2))
+  expected = example_report.split_text("\n\n").list()[position].trim_end()
+  with_tool(() => {
+    expect run_command("-i i.csv -r r.csv --table {name} example/finds.txt")
+      == CommandResult { stdout: "{expected}\n" }
+  })
+}
+
+test "CSV leaves a missing value empty, and needs a table" with scenarios {
+  with_tool(() => {
+    expect run_command("-i i.csv --table ranges --csv", input: "site A | Danian\nAus?")
+      == CommandResult {
+        stdout: """
+          genus,certain_first,certain_last,certain_from,certain_to,possible_from,possible_to,finds,doubtful
+          Aus,,,,,66,61.6,1,1
+
+          """,
+      }
+
+    refused = run_command("-i i.csv --csv")
+    expect refused.exit_code == 2 and refused.stderr.contains("--csv needs --table")
+  })
+}
+
+test "the table of finds shows how each line was resolved" with scenarios {
+  input =
+    "site A, b | campanian-danian\n\"Manospondylus\" gigas\nsite =1 | Danian\nTheropoda indet."
+  with_tool(() => {
+    result = run_command("-i i.csv -r r.csv --table finds --csv", input: input)
+    expect result.exit_code == 0 and result.stderr == ""
+    expect csv.rows(result.stdout, ',').map(row => row.join("|")) == [
+      "source|site|age|from|to|written|genus|species|identification",
+      `stdin:2|A, b|Campanian to Danian|83.6|61.6|"Manospondylus" gigas|Tyrannosaurus|rex|doubtful`,
+      "stdin:4|'=1|Danian|66|61.6|Theropoda indet.|||sure",
+    ]
   })
 }

@@ -1,4 +1,5 @@
 // Lays out the results as tables.
+import csv
 import unicode
 import ./counts
 import ./finds { Find }
@@ -10,12 +11,16 @@ pub table Section | title: Str {
   ranges          | "Ranges (in millions of years ago)"
   appearances     | "First and last appearances"
   counts          | "Genera per interval"
+  finds           | "How each find was resolved"
 }
+
+// The finds are as long as the input, so they're only listed on request.
+pub const usual_sections: List<Section> = [:ranges, :appearances, :counts]
 
 data Column { heading: Text, align: unicode.Align }
 
 // An empty cell means that there's no such value.
-pub type Table { columns: List<Column>, rows: List<List<Text>> }
+type Table { columns: List<Column>, rows: List<List<Text>> }
 
 fn words(headings: [Text]) -> List<Column> {
   headings.map(heading => Column { heading, align: :left })
@@ -87,18 +92,50 @@ fn count_table(genera: [Genus], intervals: [Interval]) -> Table {
   Table { columns, rows }
 }
 
-pub data Results { genera: List<Genus>, intervals: List<Interval> }
+fn find_table(finds: [Find]) -> Table {
+  columns = words(["source", "site", "age"])
+    + numbers(["from", "to"])
+    + words(["written", "genus", "species", "identification"])
+  rows = finds.map(find => {
+    var row: List<Text> = [source(find), find.site.name, find.site.age.name]
+    row += span_cells(find.span())
+    row.push(find.written)
+    row.push(find.genus() else "")
+    row.push(if find.taxon is :species(species) { species.epithet } else { "" })
+    row.push(if find.is_doubtful { "doubtful" } else { "sure" })
+    row
+  })
 
-pub fn Results.table(self, section: Section) -> Table {
+  Table { columns, rows }
+}
+
+pub type Results { finds: List<Find>, genera: List<Genus>, intervals: List<Interval> }
+
+pub fn Results.new(take finds: List<Find>, take intervals: List<Interval>) -> Results {
+  genera = ranges.by_genus(finds)
+  Results { finds, genera, intervals }
+}
+
+fn Results.table(self, section: Section) -> Table {
   match section {
     :ranges => range_table(@genera)
     :appearances => appearance_table(@genera)
     :counts => count_table(@genera, @intervals)
+    :finds => find_table(@finds)
   }
 }
 
 pub fn Results.text(self, sections: [Section]) -> Text {
   sections.map(section => "{section.title}\n{@table(section).aligned()}").join("\n")
+}
+
+// Contributors choose the names of sites, so no cell is left for a spreadsheet to run as a formula.
+pub fn Results.csv(self, section: Section) -> Text {
+  contents = @table(section)
+  var writer = csv.Writer.for_people(',', line_ending: :lf)
+  writer.write_row(contents.headings())
+  for row in contents.rows { writer.write_row(row) }
+  writer.take_text()
 }
 
 fn Table.headings(self) -> List<Text> { @columns.map(column => column.heading) }
