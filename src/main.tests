@@ -1,6 +1,7 @@
 // These tests run the real main on a simulated machine.
 import csv
 import server/scenarios { CommandResult, run_command, start_command, write_file }
+import ./model
 
 const example_intervals: Str = embed "../example/intervals.csv"
 const example_renamings: Str = embed "../example/renamings.csv"
@@ -145,4 +146,20 @@ test "the table of finds shows how each line was resolved" with scenarios {
       "stdin:4|'=1|Danian|66|61.6|Theropoda indet.|||sure",
     ]
   })
+}
+
+test "the tables match a plain model" (entries: List<model.Entry>) with scenarios {
+  with_tool(() => {
+    write_file("i.csv", model.intervals_csv())
+    write_file("r.csv", model.renamings_csv)
+    expect table_rows("ranges", entries) == model.range_rows(entries)
+    expect table_rows("appearances", entries) == model.appearance_rows(entries)
+    expect table_rows("counts", entries) == model.count_rows(entries)
+  })
+}
+
+fn table_rows(name: Str, entries: [model.Entry]) -> List<Text> {
+  result = run_command("-i i.csv -r r.csv -t {name} --csv", input: model.submission(entries))
+  expect result.exit_code == 0 and result.stderr == ""
+  result.stdout.lines()[1..].map(line => copy line)
 }
