@@ -22,3 +22,27 @@
 5. A genus's possible range takes in every one of its finds, and all of its certain range.
 6. Each first and last appearance comes with the records that establish it.
 7. No find is lost without a message, or given the age of another site.
+
+## Other rules
+
+- A name that isn't understood in full is refused, since the rest might be a hedge. That includes
+  authors, subspecies, `T. rex` and letters outside A to Z. Remarks go after `#`, and aren't read.
+- There's no list of real genera, so a misspelling, or `Bone fragments`, is taken for one. A bare
+  name is a genus unless it ends in -idae, -inae or -aceae.
+- Renamings match the genus and the epithet exactly, ignoring any subgenus. They move doubtful finds
+  too, but never `Aus sp.`, even if every named species has left *Aus*.
+- A species with two different new names is a mistake in the table, and stops the run.
+- A species whose renamings lead into a circle is left out, like those in it. A circle is reported
+  even if no find uses it.
+- A line that starts with `site`, or has a `|` before any `#`, is a header. After a header that's
+  faulty or commented out, or an unreadable line that isn't indented, each find is reported and left
+  out until the next good header.
+- A header whose first note is itself an age, as in `site A | Campanian | Maastrichtian`, is refused.
+- A site ends with its file. Sites may share a name, and each keeps its own age.
+- Intervals' names ignore case and spacing. Dates are from 0 up, with at most six decimals. An age
+  with a qualifier, such as `late Campanian` or `Campanian?`, is refused unless the table lists it.
+- A range of intervals may be in either order, and takes in both and all the time between them.
+- Two intervals with the same dates are the same stretch of time, and have the same counts.
+- When records tie for an appearance, the more closely dated wins, and all with its dates are listed.
+- Finds just on each side of a boundary give a certain range of no length, such as 66 to 66.
+- In CSV output, a cell that a spreadsheet would run as a formula gets a `'` in front.

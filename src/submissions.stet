@@ -12,6 +12,7 @@ pub type Reason =
   | bad_header
   | unknown_age(Text)
   | ambiguous_age(Text)
+  | second_age(Text)
   | bad_name(Text)
   | bad_name_or_header(Text)
   | no_header
@@ -23,6 +24,7 @@ pub fn Reason.message(self) -> Text {
     :bad_header => "a header has to read 'site NAME | AGE'"
     :unknown_age(age) => "'{age}' isn't an interval in the table, or a range of two"
     :ambiguous_age(age) => "'{age}' could be more than one range of intervals"
+    :second_age(age) => "'{age}' is a second age; write a range as 'OLDER to YOUNGER'"
     :bad_name(written) => "can't read the name '{written}'"
     :bad_name_or_header(written) => "can't read '{written}' as a name or as a site's header"
     :no_header => "left out, as it comes before any site's header"
@@ -41,8 +43,12 @@ pub fn parse(file: Str, text: Str, scale: Timescale, renamings: Renamings) -> Su
   for index, raw in text.replace("\r\n", "\n").replace("\r", "\n").lines() {
     number = index + 1
     line = raw.trim_prefix("\u{feff}")  // Files that were joined have these in the middle too.
-    content = unicode.trim(line.cut('#').0)
-    if content.is_empty() { continue }
+    (before_comment, comment) = line.cut('#')
+    content = unicode.trim(before_comment)
+    if content.is_empty() {
+      if comment is some(remark) and is_disabled_header(remark) { heading = :unusable(number) }
+      continue
+    }
 
     {
       if looks_like_header(content) {
@@ -70,7 +76,8 @@ pub fn parse(file: Str, text: Str, scale: Timescale, renamings: Renamings) -> Su
 // the site above it.
 fn Reason.ends_site(self) -> Bool {
   match self {
-    :bad_header | :unknown_age(_) | :ambiguous_age(_) | :bad_name_or_header(_) => true
+    :bad_header | :unknown_age(_) | :ambiguous_age(_) | :second_age(_) => true
+    :bad_name_or_header(_) => true
     :bad_name(_) | :no_header | :below_bad_header(_) | :circular_name(_) => false
   }
 }
@@ -88,6 +95,11 @@ fn looks_like_header(content: Str) -> Bool {
   content.has('|') or after_keyword(content) is not none
 }
 
+// A header that has been commented out still ends the site above it.
+fn is_disabled_header(comment: Str) -> Bool {
+  comment.has('|') and after_keyword(comment.trim_chars("#")) is not none
+}
+
 fn after_keyword(text: Str) -> Str? {
   (keyword, rest) = unicode.split_prefix_where(unicode.trim(text), c => not c.is_space())
   if keyword.equals_no_case_ascii("site") { rest } else { none }
@@ -97,7 +109,8 @@ fn after_keyword(text: Str) -> Str? {
 fn parse_header(file: Str, line: Str, scale: Timescale) -> Site {
   (start, some(rest)) = line.cut('|') else fail Reason.bad_header
   name = unicode.words(after_keyword(start) else fail Reason.bad_header).join(" ")
-  written_age = unicode.trim(rest.cut('|').0.cut('#').0)
+  fields = rest.cut('#').0.split('|').list()
+  written_age = unicode.trim(fields[0])
   if name.is_empty() or written_age.is_empty() { fail Reason.bad_header }
 
   age = scale.resolve(written_age) catch e {
@@ -105,6 +118,11 @@ fn parse_header(file: Str, line: Str, scale: Timescale) -> Site {
       :unknown => fail Reason.unknown_age(written_age)
       :ambiguous => fail Reason.ambiguous_age(written_age)
     }
+  }
+
+  // Taking "Campanian | Maastrichtian" for an age and a note would date the site too closely.
+  if fields.get(1) is some(note) and scale.is_age(note) {
+    fail Reason.second_age(unicode.trim(note))
   }
 
   Site { file, name, age }

@@ -37,6 +37,7 @@ test "a renamed species moves to its latest genus, and keeps its doubt" {
 test "finds below a damaged header aren't given to the site above it" {
   (header, reason) = each(
     ("site B | Jurassic", Reason.unknown_age("Jurassic")),
+    ("site B | Campanian | Danian", Reason.second_age("Danian")),
     ("site B Campanian", Reason.bad_header),
     ("  site B Campanian", Reason.bad_header),
     ("  stie B | Campanian", Reason.bad_header),
@@ -48,6 +49,13 @@ test "finds below a damaged header aren't given to the site above it" {
   expect submission.placed() == ["5 Cus C Santonian"]
   expect submission.rejections
     == [Rejection { line: 2, reason }, Rejection { line: 3, reason: :below_bad_header(2) }]
+}
+
+test "finds below a header that's commented out aren't given to the site above it" {
+  header = each("# site B | Campanian", "  ##site B|Campanian")
+  submission = submit("site A | Danian\n# site was flooded\n  Aus bus\n{header}\n  Cus dus")
+  expect submission.placed() == ["3 Aus A Danian"]
+  expect submission.rejections == [Rejection { line: 5, reason: :below_bad_header(4) }]
 }
 
 test "an indented name that can't be used loses only its own line" {

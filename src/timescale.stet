@@ -54,6 +54,11 @@ pub fn Timescale.resolve(self, age: Str) -> Interval {
   }
 }
 
+pub fn Timescale.is_age(self, text: Str) -> Bool {
+  _ = @resolve(text) catch e { return e is :ambiguous }
+  true
+}
+
 // A name may itself hold a separator, so each one is tried, as far as the first name could reach.
 fn Timescale.readings_as_range(self, key: Str) -> List<Interval> {
   var readings = List<Interval>()
