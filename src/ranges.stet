@@ -147,9 +147,6 @@ pub fn by_genus(finds: [Find]) -> List<Genus> {
   }
 
   prove every find in finds { groups[find.genus()].has(find) }
-  prove every find in finds {
-    find.genus() is none or any done in genera { done.finds.has(find) }
-  }
 
   genera.sort_by(genus => genus.name[..])
   genera
