@@ -59,7 +59,7 @@ Proved, for any finds once they've been read:
   that takes in every find, and it contains the certain one.
 - Each count is as described above, so sites dated to a broad interval count in none of its
   subdivisions.
-- A genus's results come from all of its finds and no others.
+- Each find that has a genus is grouped under that genus, and under no other.
 - In the table of renamings, a species's old and new names lead to the same name, or both to none,
   and never to a name that was replaced. A species that isn't renamed keeps its name.
 
