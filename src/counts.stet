@@ -87,3 +87,33 @@ pub proof fn broad_sites_count_in_no_subdivision(genera: [Genus], broad: Span, i
     }
   }
 }
+
+// If `names` lists each genus that has a sure find in an interval once, that's how many are
+// counted.
+pub proof fn each_genus_counts_once(finds: [Find], intervals: [Span], at: Size, names: [Text]) {
+  require at < intervals.size, names.all_distinct(name => name)
+  require every name in names {
+    any find in finds {
+      find.genus() == name and not find.is_doubtful and is_dated_to(find, intervals[at])
+    }
+  }
+
+  require every find in finds {
+    if find.genus() is some(name) and not find.is_doubtful and is_dated_to(find, intervals[at]) {
+      names.has(name)
+    }
+  }
+
+  claim count_genera(ranges.by_genus(finds), intervals)[at].certain == names.size
+
+  genera = ranges.by_genus(finds)
+  found = genera.filter(genus => is_surely_found(genus.finds, intervals[at]))
+  prove found.all_distinct(genus => genus.name)
+  prove every genus in found { names.has(genus.name) }
+  prove every name in names {
+    any genus in found { genus.name == name }
+  }
+
+  pigeonhole(found, genus => genus.name, names)
+  pigeonhole(names, name => name, found.map(genus => genus.name))
+}

@@ -127,27 +127,48 @@ pub data Genus { name: Text, finds: List<Find> }
 
 // Lists the genera alphabetically, each with its finds in their original order.
 pub fn by_genus(finds: [Find]) -> List<Genus> {
-  // A genus has no finds but its own, and none of its own is missing.
+  // No genus is listed twice, and none is listed without a find.
+  claim result.all_distinct(genus => genus.name)
+  claim every genus in result { not genus.finds.is_empty() }
+
+  // A genus holds just its own finds, each as often as it was given.
   claim every genus in result {
-    every find in genus.finds { finds.has(find) and find.genus() == genus.name }
+    genus.finds == finds.filter(find => find.genus() == genus.name)
   }
 
   claim every find in finds {
-    find.genus() is none or any genus in result { genus.finds.has(find) }
+    find.genus() is none or any genus in result { genus.name == find.genus() }
   }
 
   var genera = List<Genus>()
   groups = finds.group_by(find => find.genus())
+  prove every key, group in groups { group == finds.filter(find => find.genus() == key) }
   for genus, members in groups {
-    invariant every key, group in groups {
-      key is none or _rest.has(key) or any done in genera { done.finds == group }
+    invariant every key, _ in groups {
+      key is none or _rest.has(key) or any done in genera { done.name == key }
+    }
+
+    invariant every done in genera {
+      groups.get(done.name) == done.finds and not _rest.has(done.name)
+    }
+
+    invariant genera.all_distinct(done => done.name)
+    invariant every done in genera {
+      done.finds == finds.filter(find => find.genus() == done.name)
     }
 
     if genus is some(name) { genera.push(Genus { name, finds: members }) }
   }
 
-  prove every find in finds { groups[find.genus()].has(find) }
-
+  spec unsorted = genera
   genera.sort_by(genus => genus.name[..])
+  proof permutation_distinct(genera, unsorted, genus => genus.name)
   genera
+}
+
+// However the finds are ordered or repeated, just one genus holds each that has a genus.
+pub proof fn a_find_is_held_by_one_genus(finds: [Find], find: Find) {
+  require finds.has(find)
+  claim by_genus(finds).count(genus => genus.finds.has(find))
+    == if find.genus() is none { 0 } else { 1 }
 }

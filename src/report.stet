@@ -110,6 +110,8 @@ fn find_table(finds: [Find]) -> Table {
 }
 
 pub type Results { finds: List<Find>, genera: List<Genus>, intervals: List<Interval> }
+  // Every table is made from the same finds.
+  claim @genera == ranges.by_genus(@finds)
 
 pub fn Results.new(take finds: List<Find>, take intervals: List<Interval>) -> Results {
   genera = ranges.by_genus(finds)
