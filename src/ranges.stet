@@ -59,6 +59,13 @@ pub fn Appearance.records(self, finds: [Find]) -> List<Find> {
     every find in finds { not (@admits(find) and @prefers(find.span(), record.span())) }
   }
 
+  // Each record that ties is listed, as often as it was given.
+  claim every record in result {
+    result == finds.filter(
+      find => (@admits_doubt or not find.is_doubtful) and find.span() == record.span()
+    )
+  }
+
   age = @age(finds) else return []
   finds.filter(find => @admits(find) and find.span() == age)
 }
@@ -122,6 +129,56 @@ pub proof fn certain_is_within_possible(finds: [Find]) {
       and possible.younger <= certain.younger
   }
 }
+
+// Both ends of a certain range have records, each of them sure and dated to end or begin there.
+pub proof fn records_give_the_certain_range(finds: [Find]) {
+  spec first = Appearance.certain_first.records(finds)
+  spec last = Appearance.certain_last.records(finds)
+  claim if certain_range(finds) is some(range) {
+    not first.is_empty()
+      and not last.is_empty()
+      and (every record in first {
+        not record.is_doubtful and record.span().younger == range.older
+      })
+      and (every record in last {
+        not record.is_doubtful and record.span().older == range.younger
+      })
+  }
+}
+
+pub proof fn records_give_the_possible_range(finds: [Find]) {
+  spec first = Appearance.possible_first.records(finds)
+  spec last = Appearance.possible_last.records(finds)
+  claim if possible_range(finds) is some(range) {
+    not first.is_empty()
+      and not last.is_empty()
+      and (every record in first { record.span().older == range.older })
+      and (every record in last { record.span().younger == range.younger })
+  }
+}
+
+// No find that could be cited reaches further than a record, or as far with a closer dating. This
+// doesn't rest on `admits` or `prefers`, and holds even for a genus that has no certain range.
+pub proof fn no_find_beats_a_record(appearance: Appearance, finds: [Find], rival: Find) {
+  require finds.has(rival), appearance is :possible_first | :possible_last or not rival.is_doubtful
+  claim not appearance.records(finds).is_empty()
+  claim every record in appearance.records(finds) {
+    lead = reach(appearance, record.span()) - reach(appearance, rival.span())
+    lead > 0 or (lead == 0 and length(record.span()) <= length(rival.span()))
+  }
+}
+
+// How far toward an appearance's end of the range a site of this age takes the genus.
+spec fn reach(appearance: Appearance, age: Span) -> Ma {
+  match appearance {
+    :certain_first => age.younger
+    :certain_last => -age.older
+    :possible_first => age.older
+    :possible_last => -age.younger
+  }
+}
+
+spec fn length(age: Span) -> Ma { age.older - age.younger }
 
 pub data Genus { name: Text, finds: List<Find> }
 
