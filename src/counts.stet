@@ -88,6 +88,53 @@ pub proof fn broad_sites_count_in_no_subdivision(genera: [Genus], broad: Span, i
   }
 }
 
+// Nor do they when they're mixed with other finds: each genus may gain or lose any number of them.
+pub proof fn broad_sites_change_no_subdivision(
+  a: [Genus],
+  b: [Genus],
+  intervals: [Span],
+  at: Size,
+) {
+  require at < intervals.size, a.size == b.size
+  require every i in 0..a.size {
+    (every find in a[i].finds {
+      b[i].finds.has(find) or is_broader(find.span(), intervals[at])
+    })
+      and (every find in b[i].finds {
+        a[i].finds.has(find) or is_broader(find.span(), intervals[at])
+      })
+  }
+
+  claim count_genera(a, intervals)[at] == count_genera(b, intervals)[at]
+
+  interval = intervals[at]
+  prove every i in 0..a.size {
+    is_surely_found(a[i].finds, interval) == is_surely_found(b[i].finds, interval)
+      and is_only_doubtfully_found(a[i].finds, interval)
+        == is_only_doubtfully_found(b[i].finds, interval)
+      and is_bracketed(a[i].finds, interval) == is_bracketed(b[i].finds, interval)
+  }
+
+  same_count(a, b, genus => is_surely_found(genus.finds, interval))
+  same_count(a, b, genus => is_only_doubtfully_found(genus.finds, interval))
+  same_count(
+    a,
+    b,
+    genus => is_surely_found(genus.finds, interval) or is_bracketed(genus.finds, interval),
+  )
+}
+
+proof fn same_count(a: [Genus], b: [Genus], test: fn(Genus) -> Bool) {
+  require a.size == b.size, every i in 0..a.size { test(a[i]) == test(b[i]) }
+  claim a.count(test) == b.count(test)
+
+  if a.size > 0 { same_count(a[..a.size - 1], b[..a.size - 1], test) }
+}
+
+spec fn is_broader(age: Span, interval: Span) -> Bool {
+  age.older >= interval.older and age.younger <= interval.younger and age != interval
+}
+
 // If `names` lists each genus that has a sure find in an interval once, that's how many are
 // counted.
 pub proof fn each_genus_counts_once(finds: [Find], intervals: [Span], at: Size, names: [Text]) {
