@@ -26,7 +26,7 @@
 ## Other rules
 
 - A name that isn't understood in full is refused, since the rest might be a hedge. That includes
-  authors, subspecies, `T. rex` and letters outside A to Z. Remarks go after `#`, and aren't read.
+  authors, subspecies, `T. rex` and letters outside A to Z. Remarks go after `#`, and cast no doubt.
 - There's no list of real genera, so a misspelling, or `Bone fragments`, is taken for one. A bare
   name is a genus unless it ends in -idae, -inae or -aceae.
 - Renamings match the genus and the epithet exactly, ignoring any subgenus. They move doubtful finds
@@ -37,6 +37,8 @@
 - A line that starts with `site`, or has a `|` before any `#`, is a header. After a header that's
   faulty or commented out, or an unreadable line that isn't indented, each find is reported and left
   out until the next good header.
+- A find or a comment that has a `|` and then an age after its `#`, as in `Quarry #3 | Campanian`, is
+  taken for a faulty header.
 - A header whose first note is itself an age, as in `site A | Campanian | Maastrichtian`, is refused.
 - A site ends with its file. Sites may share a name, and each keeps its own age.
 - Intervals' names ignore case and spacing. Dates are from 0 up, with at most six decimals. An age

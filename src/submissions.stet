@@ -10,6 +10,7 @@ pub data Rejection { line: Int, reason: Reason }
 
 pub type Reason =
   | bad_header
+  | hidden_header
   | unknown_age(Text)
   | ambiguous_age(Text)
   | second_age(Text)
@@ -22,6 +23,7 @@ pub type Reason =
 pub fn Reason.message(self) -> Text {
   match self {
     :bad_header => "a header has to read 'site NAME | AGE'"
+    :hidden_header => "left out, as the bar and the age after '#' may be part of a header"
     :unknown_age(age) => "'{age}' isn't an interval in the table, or a range of two"
     :ambiguous_age(age) => "'{age}' could be more than one range of intervals"
     :second_age(age) => "'{age}' is a second age; write a range as 'OLDER to YOUNGER'"
@@ -45,14 +47,17 @@ pub fn parse(file: Str, text: Str, scale: Timescale, renamings: Renamings) -> Su
     line = raw.trim_prefix("\u{feff}")  // Files that were joined have these in the middle too.
     (before_comment, comment) = line.cut('#')
     content = unicode.trim(before_comment)
+    remark = comment else ""
     if content.is_empty() {
-      if comment is some(remark) and is_disabled_header(remark) { heading = :unusable(number) }
+      if is_disabled_header(remark) or hides_header(remark, scale) { heading = :unusable(number) }
       continue
     }
 
     {
       if looks_like_header(content) {
         heading = :site(Frozen.of(parse_header(file, line, scale)))
+      } else if hides_header(remark, scale) {
+        fail Reason.hidden_header
       } else {
         found = parse_name(content, is_indented: not line.starts_with(content))
         submission.finds.push(Find {
@@ -76,7 +81,7 @@ pub fn parse(file: Str, text: Str, scale: Timescale, renamings: Renamings) -> Su
 // the site above it.
 fn Reason.ends_site(self) -> Bool {
   match self {
-    :bad_header | :unknown_age(_) | :ambiguous_age(_) | :second_age(_) => true
+    :bad_header | :hidden_header | :unknown_age(_) | :ambiguous_age(_) | :second_age(_) => true
     :bad_name_or_header(_) => true
     :bad_name(_) | :no_header | :below_bad_header(_) | :circular_name(_) => false
   }
@@ -98,6 +103,12 @@ fn looks_like_header(content: Str) -> Bool {
 // A header that has been commented out still ends the site above it.
 fn is_disabled_header(comment: Str) -> Bool {
   comment.has('|') and after_keyword(comment.trim_chars("#")) is not none
+}
+
+// "Quarry #3 | Campanian" only lacks its keyword, and mustn't be read as a genus and a remark.
+fn hides_header(remark: Str, scale: Timescale) -> Bool {
+  (_, some(fields)) = remark.cut('|') else return false
+  fields.split('|').any(field => scale.is_age(field.cut('#').0))
 }
 
 fn after_keyword(text: Str) -> Str? {

@@ -44,6 +44,10 @@ test "finds below a damaged header aren't given to the site above it" {
     ("site | Campanian", Reason.bad_header),
     ("site B |", Reason.bad_header),
     ("Locality 5: Campanian", Reason.bad_name_or_header("Locality 5: Campanian")),
+    ("Quarry #3 | Campanian", Reason.hidden_header),
+    ("  stie Quarry #3 | Campanian - Danian | Alberta", Reason.hidden_header),
+    // This is what joining two files gives, if the first doesn't end its last line.
+    ("  Aus bus  # a tooth | wornsite B | Campanian # roughly", Reason.hidden_header),
   )
   submission = submit("site A | Danian\n{header}\n  Aus bus\nsite C | Santonian\n  Cus dus")
   expect submission.placed() == ["5 Cus C Santonian"]
@@ -52,7 +56,8 @@ test "finds below a damaged header aren't given to the site above it" {
 }
 
 test "finds below a header that's commented out aren't given to the site above it" {
-  header = each("# site B | Campanian", "  ##site B|Campanian")
+  header =
+    each("# site B | Campanian", "  ##site B|Campanian", "# site B | Jurassic", "#3 | Campanian")
   submission = submit("site A | Danian\n# site was flooded\n  Aus bus\n{header}\n  Cus dus")
   expect submission.placed() == ["3 Aus A Danian"]
   expect submission.rejections == [Rejection { line: 5, reason: :below_bad_header(4) }]
@@ -64,6 +69,12 @@ test "an indented name that can't be used loses only its own line" {
   submission = submit("site A | Danian\n  {name}\n  Aus bus")
   expect submission.placed() == ["3 Aus A Danian"]
   expect submission.rejections == [Rejection { line: 2, reason }]
+}
+
+test "a remark may name an age, or have a bar that no age follows" {
+  remark = each("# Campanian", "# Campanian | reworked", "# tooth | not Campanian", "#|")
+  submission = submit("site A | Danian\n{remark}\nAus bus {remark}")
+  expect submission.placed() == ["3 Aus A Danian"] and submission.rejections == []
 }
 
 test "a find needs a header" {
