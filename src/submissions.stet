@@ -37,54 +37,77 @@ pub fn Reason.message(self) -> Text {
 
 pub data Submission { finds: List<Find> = [], rejections: List<Rejection> = [] }
 
+// What a line says by itself, whatever is above it.
+type Line =
+  | blank
+  | header(Frozen<Site>)
+  | disabled_header
+  | faulty_header(Reason)  // This is any line that may have been meant as a header.
+  | name(written: Text, found: Identification)
+  | faulty_name(Text)
+
 // The site that the next find belongs to.
 type Heading = missing | unusable(line: Int) | site(Frozen<Site>)
 
 pub fn parse(file: Str, text: Str, scale: Timescale, renamings: Renamings) -> Submission {
-  var submission = Submission {}, heading = Heading.missing
-  for index, raw in text.replace("\r\n", "\n").replace("\r", "\n").lines() {
-    number = index + 1
-    line = raw.trim_prefix("\u{feff}")  // Files that were joined have these in the middle too.
-    (before_comment, comment) = line.cut('#')
-    content = unicode.trim(before_comment)
-    remark = comment else ""
-    if content.is_empty() {
-      if is_disabled_header(remark) or hides_header(remark, scale) { heading = :unusable(number) }
-      continue
-    }
-
-    {
-      if looks_like_header(content) {
-        heading = :site(Frozen.of(parse_header(file, line, scale)))
-      } else if hides_header(remark, scale) {
-        fail Reason.hidden_header
-      } else {
-        found = parse_name(content, is_indented: not line.starts_with(content))
-        submission.finds.push(Find {
-          site: heading.usable_site(),
-          line: number,
-          written: unicode.words(content).join(" "),
-          taxon: counted_taxon(found.taxon, renamings),
-          is_doubtful: found.is_doubtful,
-        })
-      }
-    } catch reason {
-      if reason.ends_site() { heading = :unusable(number) }
-      submission.rejections.push(Rejection { line: number, reason })
-    }
-  }
-
-  submission
+  lines =
+    text.replace("\r\n", "\n").replace("\r", "\n").lines().map(raw => read_line(file, raw, scale))
+  place_finds(lines, renamings)
 }
 
-// Whether the line may have been meant as a header. If so, the finds below it mustn't be given to
-// the site above it.
-fn Reason.ends_site(self) -> Bool {
-  match self {
-    :bad_header | :hidden_header | :unknown_age(_) | :ambiguous_age(_) | :second_age(_) => true
-    :bad_name_or_header(_) => true
-    :bad_name(_) | :no_header | :below_bad_header(_) | :circular_name(_) => false
+fn read_line(file: Str, raw: Str, scale: Timescale) -> Line {
+  line = raw.trim_prefix("\u{feff}")  // Files that were joined have these in the middle too.
+  (before_comment, comment) = line.cut('#')
+  content = unicode.trim(before_comment)
+  remark = comment else ""
+  if content.is_empty() {
+    return if is_disabled_header(remark) or hides_header(remark, scale) {
+      :disabled_header
+    } else {
+      :blank
+    }
   }
+
+  if looks_like_header(content) {
+    site = parse_header(file, line, scale) catch reason { return :faulty_header(reason) }
+    return :header(Frozen.of(site))
+  }
+
+  if hides_header(remark, scale) { return :faulty_header(:hidden_header) }
+  if names.parse(content) is some(found) { return :name(unicode.words(content).join(" "), found) }
+
+  is_indented = not line.starts_with(content)
+  if is_indented { :faulty_name(content) } else { :faulty_header(:bad_name_or_header(content)) }
+}
+
+// Gives each name its site and its latest genus, or says why it's left out.
+fn place_finds(lines: [Line], renamings: Renamings) -> Submission {
+  var finds = List<Find>(), rejections = List<Rejection>(), heading = Heading.missing
+  for at, line in lines {
+    number = at + 1
+    match line {
+      :blank => {}
+      :header(site) => heading = :site(site)
+      :disabled_header => heading = :unusable(number)
+      :faulty_header(reason) => {
+        heading = :unusable(number)
+        rejections.push(Rejection { line: number, reason })
+      }
+      :faulty_name(written) =>
+        rejections.push(Rejection { line: number, reason: :bad_name(written) })
+      :name(written, found) => finds.push(Find {
+        site: heading.usable_site(),
+        line: number,
+        written,
+        taxon: counted_taxon(found.taxon, renamings),
+        is_doubtful: found.is_doubtful,
+      }) catch reason {
+        rejections.push(Rejection { line: number, reason })
+      }
+    }
+  }
+
+  Submission { finds, rejections }
 }
 
 fn Heading.usable_site(self) -> Frozen<Site> {
@@ -137,11 +160,6 @@ fn parse_header(file: Str, line: Str, scale: Timescale) -> Site {
   }
 
   Site { file, name, age }
-}
-
-fn parse_name(content: Str, is_indented: Bool) -> Identification {
-  if names.parse(content) is some(found) { return found }
-  fail if is_indented { Reason.bad_name(content) } else { Reason.bad_name_or_header(content) }
 }
 
 fn counted_taxon(taxon: Taxon, renamings: Renamings) -> Taxon {
