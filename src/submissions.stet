@@ -82,8 +82,49 @@ fn read_line(file: Str, raw: Str, scale: Timescale) -> Line {
 
 // Gives each name its site and its latest genus, or says why it's left out.
 fn place_finds(lines: [Line], renamings: Renamings) -> Submission {
+  // A find is what its own line says, at the site whose header is above it.
+  claim every find in result.finds { is_from_its_line(find, lines, renamings) }
+  claim every find in result.finds { is_under(lines, find.line - 1, find.site) }
+
+  // Each line that could be a find gives either one find or one message, and no other gives any.
+  claim every at, line in lines {
+    result.finds.count(find => find.line == at + 1)
+        + result.rejections.count(rejection => rejection.line == at + 1)
+      == if line is :blank | :header(_) | :disabled_header { 0 } else { 1 }
+  }
+
+  // A name under a good header is only left out if its renamings never end.
+  claim every at, line in lines {
+    if line is :name(_, found) and has_site(lines, at) and not is_circular(found.taxon, renamings) {
+      any find in result.finds { find.line == at + 1 }
+    }
+  }
+
   var finds = List<Find>(), rejections = List<Rejection>(), heading = Heading.missing
   for at, line in lines {
+    invariant match heading {
+      :site(site) => is_under(lines, at, site)
+      :missing | :unusable(_) => not has_site(lines, at)
+    }
+
+    invariant every find in finds { is_from_its_line(find, lines, renamings) }
+    invariant every find in finds { is_under(lines, find.line - 1, find.site) }
+    invariant every find in finds { find.line <= at }
+    invariant every rejection in rejections { rejection.line <= at }
+    invariant every done in 0..at {
+      finds.count(find => find.line == done + 1)
+          + rejections.count(rejection => rejection.line == done + 1)
+        == if lines[done] is :blank | :header(_) | :disabled_header { 0 } else { 1 }
+    }
+
+    invariant every done in 0..at {
+      if lines[done] is :name(_, found)
+          and has_site(lines, done)
+          and not is_circular(found.taxon, renamings) {
+        any find in finds { find.line == done + 1 }
+      }
+    }
+
     number = at + 1
     match line {
       :blank => {}
@@ -108,6 +149,35 @@ fn place_finds(lines: [Line], renamings: Renamings) -> Submission {
   }
 
   Submission { finds, rejections }
+}
+
+spec fn is_from_its_line(find: Find, lines: [Line], renamings: Renamings) -> Bool {
+  some(:name(written, found)) = lines.get(find.line - 1) else return false
+  find.written == written and find.is_doubtful == found.is_doubtful and match found.taxon {
+    :species(species) =>
+      find.taxon is :species(counted) and renamings.latest_name(species) == counted
+    :genus(_) | :group => find.taxon == found.taxon
+  }
+}
+
+// Nothing that might be a header comes between the lines at these two positions.
+spec fn is_unbroken(lines: [Line], top: Int, at: Int) -> Bool {
+  0 <= top < at <= lines.size
+    and every between in top + 1..at { lines[between] is :blank | :name(_, _) | :faulty_name(_) }
+}
+
+spec fn is_under(lines: [Line], at: Int, site: Frozen<Site>) -> Bool {
+  any top, line in lines {
+    line is :header(above) and above == site and is_unbroken(lines, top, at)
+  }
+}
+
+spec fn has_site(lines: [Line], at: Int) -> Bool {
+  any top, line in lines { line is :header(_) and is_unbroken(lines, top, at) }
+}
+
+spec fn is_circular(taxon: Taxon, renamings: Renamings) -> Bool {
+  taxon is :species(species) and renamings.latest_name(species) is none
 }
 
 fn Heading.usable_site(self) -> Frozen<Site> {
