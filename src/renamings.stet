@@ -105,6 +105,24 @@ pub fn Renamings.latest_name(self, species: Species) -> Species? {
   }
 }
 
+// Whether the table's rows lead from one name to the other, in any number of steps or in none.
+pub spec fn Renamings.links(self, from: Species, to: Species) -> Bool { leads_to(@steps, from, to) }
+
+pub spec fn Renamings.replaces(self, species: Species) -> Bool { @steps.has(species) }
+
+// A species has one latest name, from whichever point in its history it's looked up.
+pub proof fn linked_names_end_together(renamings: Renamings, from: Species, to: Species) {
+  require renamings.links(from, to)
+  claim renamings.latest_name(from) == renamings.latest_name(to)
+
+  prove every times: Times {
+    renamings.latest_name(renamed(renamings.steps, from, times.count))
+      == renamings.latest_name(from)
+  } by {
+    keeps_latest_name(renamings, from, times.count)
+  }
+}
+
 // Follows each renaming once, however long the chains are.
 fn follow_all(steps: Map<Species, Step>) -> Renamings {
   claim identical(result.steps, steps)

@@ -1,8 +1,9 @@
 // Reads contributors' files, in which each site's header is followed by what was found there.
 import unicode
 import ./finds { Find, Site }
-import ./names { Identification, Taxon }
-import ./renamings { Renamings }
+import ./names { Identification, Species, Taxon }
+import ./ranges
+import ./renamings { Renamings, linked_names_end_together }
 import ./timescale { Timescale }
 
 // A line that was left out, and why.
@@ -86,6 +87,11 @@ fn place_finds(lines: [Line], renamings: Renamings) -> Submission {
   claim every find in result.finds { is_from_its_line(find, lines, renamings) }
   claim every find in result.finds { is_under(lines, find.line - 1, find.site) }
 
+  // No find counts under a name that has been replaced.
+  claim every find in result.finds {
+    not (find.taxon is :species(species) and renamings.replaces(species))
+  }
+
   // Each line that could be a find gives either one find or one message, and no other gives any.
   claim every at, line in lines {
     result.finds.count(find => find.line == at + 1)
@@ -149,6 +155,42 @@ fn place_finds(lines: [Line], renamings: Renamings) -> Submission {
   }
 
   Submission { finds, rejections }
+}
+
+// Finds of one species are held by one genus, and by no other, though their files use different
+// names for it.
+pub proof fn a_renamed_species_counts_under_one_genus(
+  renamings: Renamings,
+  lines: [Line],
+  find: Find,
+  other_lines: [Line],
+  other: Find,
+  archive: [Find],
+) {
+  require place_finds(lines, renamings).finds.has(find), archive.has(find)
+  require place_finds(other_lines, renamings).finds.has(other), archive.has(other)
+  require written_species(find, lines) is some(from)
+    and written_species(other, other_lines) is some(to)
+    and renamings.links(from, to)
+
+  spec genera = ranges.by_genus(archive)
+  claim genera.count(genus => genus.finds.has(find)) == 1
+  claim every genus in genera { genus.finds.has(find) == genus.finds.has(other) }
+
+  if written_species(find, lines) is some(from)
+      and written_species(other, other_lines) is some(to) {
+    linked_names_end_together(renamings, from, to)
+  }
+
+  ranges.a_find_is_held_by_one_genus(archive, find)
+}
+
+spec fn written_species(find: Find, lines: [Line]) -> Species? {
+  if lines.get(find.line - 1) is some(:name(_, found)) and found.taxon is :species(species) {
+    species
+  } else {
+    none
+  }
 }
 
 spec fn is_from_its_line(find: Find, lines: [Line], renamings: Renamings) -> Bool {

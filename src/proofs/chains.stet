@@ -140,3 +140,9 @@ proof fn stays_in_circle(circle: Circle, steps: Map<Species, Step>, species: Spe
     stays_in_circle_for(circle, steps, times.count)
   }
 }
+
+proof fn keeps_latest_name(renamings: Renamings, from: Species, times: Int) {
+  claim renamings.latest_name(renamed(renamings.steps, from, times)) == renamings.latest_name(from)
+
+  if times > 0 { keeps_latest_name(renamings, from, times - 1) }
+}
