@@ -46,13 +46,15 @@ pub fn parse_species(written: Str) -> Species? {
   if is_genus(genus) and is_epithet(epithet) { Species { genus, epithet } } else { none }
 }
 
-// A period ends a word, so that "cf.horridus" is two.
+// A period ends a word, so that "cf.horridus" is two. A parenthesis is a word by itself, so that
+// "(cf. Cus)" and "(Cus?)" are left the same as "(Cus)".
 fn words_without_signs(written: Str) -> List<Text> {
   var text = written.replace(".", ". ")
   for sign in doubt_signs {
     if text.contains(sign) { text = text.replace(sign, " ") }
   }
 
+  if text.has('(') { text = text.replace("(", " ( ").replace(")", " ) ") }
   unicode.words(text).map(word => copy word)
 }
 
@@ -90,7 +92,7 @@ fn without_phrases(words: [Text], phrases: [List<Text>]) -> List<Text> {
 fn parse_taxon(words: [Text]) -> Taxon? {
   name = try words.first()
   if not is_capitalized(name) { return none }
-  rest = if words.get(1) is some(word) and is_subgenus(word) { words[2..] } else { words[1..] }
+  rest = if starts_with_subgenus(words[1..]) { words[4..] } else { words[1..] }
 
   if is_phrase(rest, ["indet"]) or is_phrase(rest, ["gen", "et", "sp", "indet"]) { return :group }
   if rest.is_empty() or is_unnamed_species(rest) {
@@ -133,8 +135,8 @@ fn is_genus(word: Str) -> Bool {
   is_capitalized(word) and not family_endings.any(ending => word.ends_with(ending))
 }
 
-fn is_subgenus(word: Str) -> Bool {
-  word.strip_prefix("(")?.strip_suffix(")") is some(inner) and is_capitalized(inner)
+fn starts_with_subgenus(words: [Text]) -> Bool {
+  words is ["(", inner, ")", ..] and is_capitalized(inner)
 }
 
 fn is_epithet(word: Str) -> Bool {

@@ -33,6 +33,8 @@ test "marks may touch the name, and a comparison may repeat the genus" {
     "Aus cf. A. bus",
     "Aus sp. aff. Aus bus",
     "Aus (Cus) cf. bus",
+    "Aus (Cus?) bus",
+    "Aus (cf. Cus) bus",
   )
   expect parse(written) == Identification { taxon: aus_bus(), is_doubtful: true }
 }
@@ -82,6 +84,10 @@ test "a name that isn't understood in full is refused" {
     "Aus indt.",
     "Aus bus-",
     "Aus (cus) bus",
+    "Aus (Cus bus",
+    "Aus (Cus Dus) bus",
+    "Aus (bus)",
+    "(Aus) bus",
     "Ceratopsidae bus",
     "Aüs bus",
   )
@@ -91,6 +97,100 @@ test "a name that isn't understood in full is refused" {
 test "no line with a question mark is certain" (before: Text, after: Text) {
   if parse(each("{before}?{after}", "Aus {before}?{after}")) is some(found) {
     expect found.is_doubtful
+  }
+}
+
+// Each `_` is a place where a mark may go.
+table Form      | template: Str                      | rank: Rank {
+  species       | "_Aus_ _bus_"                      | :species
+  subgenus      | "_Aus_ (_Cus_) _bus_"              | :species
+  new_species   | "_Aus_ _bus_ n._ sp._"             | :species
+  nova          | "_Aus_ _bus_ sp. nov._"            | :species
+  strict        | "_Aus_ (Cus)_ bus_ s.s._"          | :species
+  stricto       | "_Aus_ _bus_ sensu stricto_"       | :species
+  repeated      | "_Aus_ sp._ _A. bus_"              | :species
+  genus         | "_Aus_"                            | :genus
+  only_subgenus | "_Aus_ (_Cus_)_"                   | :genus
+  open          | "_Aus_ _sp._"                      | :genus
+  several       | "_Aus_ (Cus) _spp._"               | :genus
+  lettered      | "_Aus_ sp._ A_"                    | :genus
+  numbered      | "_Aus_ sp._ 12_"                   | :genus
+  undetermined  | "_Aus_ sp._ indet._"               | :genus
+  unnamed       | "_Aus_ n. sp._"                    | :genus
+  group         | "_Theropoda_ _indet._"             | :group
+  spelled_out   | "_Theropoda_ gen. et sp._ indet._" | :group
+  family        | "_Ceratopsidae_"                   | :group
+}
+
+type Rank = species | genus | group
+
+fn Form.places(self) -> Int { @template.count("_") }
+
+fn Form.taxon(self) -> Taxon {
+  match @rank {
+    :species => aus_bus()
+    :genus => :genus("Aus")
+    :group => :group
+  }
+}
+
+// These are written out from README.md, and not taken from the code's own lists.
+const marks: List<Text> = [
+  "?", " ? ", "(?)", "\"", "'", "“", "”", "‘", "’", " cf.", " cf ", " CF. ", " aff.", " Aff ",
+  " nr. ", " ex gr. ", " ex. gr ", " s.l.", " s. l. ", " sensu lato ", " Sensu Lato ",
+]
+
+fn Form.written(self, hedges: [(Int, Text)]) -> Text {
+  var written = ""
+  for at, piece in @template.split('_').list() {
+    written.add(piece)
+    for (place, mark) in hedges {
+      if place == at and at < @places() { written.add(mark) }
+    }
+  }
+
+  written
+}
+
+test "any one mark makes any form of name doubtful, and leaves its taxon alone" {
+  for form in Form.all {
+    expect parse(form.written([])) == Identification { taxon: form.taxon(), is_doubtful: false }
+    for place in 0..form.places() {
+      for mark in marks {
+        written = form.written([(place, mark)])
+        expect (written, parse(written))
+          == (written, Identification { taxon: form.taxon(), is_doubtful: true })
+      }
+    }
+  }
+}
+
+test "marks never cancel out, however many there are and however they're spaced" (
+  form: Form,
+  choices: List<(u8, u8)>,
+) {
+  hedges =
+    choices.map(((place, mark)) => (Int(place) % form.places(), marks[Int(mark) % marks.size]))
+  written = form.written(hedges).replace(" ", each(" ", " \t", "\u{a0}"))
+  expect parse(written)
+    == Identification { taxon: form.taxon(), is_doubtful: not hedges.is_empty() }
+}
+
+// Many of these lines aren't names, and may be refused.
+test "no jumble of a name's words is sure if it has a mark, or doubtful if it has none" {
+  words: List<Text> = ["", "Aus", "(Cus)", "bus", "sp.", "A.", "S", "n. sp.", "s.s.", "indet."]
+  mark = each("", "?", "“", "cf.", "aff", "nr.", "ex gr.", "s.l.", "sensu lato")
+  place = each(0..5)
+  for second in words {
+    for third in words {
+      for fourth in words {
+        var line: List<Text> = ["Aus", second, third, fourth]
+        line.insert(place, mark)
+        if parse(line.join(" ")) is some(found) {
+          expect (line, found.is_doubtful) == (line, mark != "")
+        }
+      }
+    }
   }
 }
 
