@@ -30,6 +30,9 @@ const neutral_phrases: List<List<Text>> = [
   ["sensu", "stricto"],
 ]
 
+// "Aus cf-bus" and "Aus bus-like" are hedged, and mustn't pass for epithets with a hyphen.
+const hedging_parts: List<Text> = ["cf", "aff", "nr", "near", "gr", "group", "like", "type"]
+
 const family_endings: List<Text> = ["idae", "inae", "aceae"]
 
 pub fn parse(written: Str) -> Identification? {
@@ -143,6 +146,7 @@ fn is_epithet(word: Str) -> Bool {
   word.size >= 2
     and word.split('-').all(part => part != "" and part.bytes.all(letter => letter is 'a'..='z'))
     and word is not "sp" | "spp" | "indet"
+    and not (word.has('-') and word.split('-').any(part => hedging_parts.has(part)))
 }
 
 fn is_label(word: Str) -> Bool {

@@ -60,9 +60,23 @@ test "a higher group isn't a genus" {
 }
 
 test "an epithet may have a hyphen, or begin like a mark" {
-  epithet = each("c-album", "affinis", "spinosus")
+  epithet = each("c-album", "c-affinis", "affinis", "spinosus")
   expect parse("Aus {epithet}")
     == Identification { taxon: :species(Species { genus: "Aus", epithet }), is_doubtful: false }
+}
+
+test "a hedge that's joined on by a hyphen isn't taken for part of an epithet" {
+  epithet = each(
+    "cf-bus",
+    "aff-bus",
+    "nr-bus",
+    "near-bus",
+    "ex-gr-bus",
+    "bus-group",
+    "bus-like",
+    "bus-type",
+  )
+  expect parse("Aus {epithet}") is none
 }
 
 test "a name that isn't understood in full is refused" {
