@@ -36,11 +36,35 @@ const hedging_parts: List<Text> = ["cf", "aff", "nr", "near", "gr", "group", "li
 const family_endings: List<Text> = ["idae", "inae", "aceae"]
 
 pub fn parse(written: Str) -> Identification? {
+  // A name that has a mark of doubt anywhere is never sure. The marks are written out again here,
+  // so that dropping one from a list above breaks the proof.
+  claim if result is some(found) and not found.is_doubtful {
+    every sign in ["?", "\"", "'", "“", "”", "‘", "’"] { not written.contains(sign) }
+  }
+
+  claim if result is some(found) and not found.is_doubtful {
+    spec words = words_without_signs(written)
+    every at in 0..words.size { not is_hedge_at(words, at) }
+  }
+
   words = words_without_signs(written)
   unhedged = without_phrases(words, doubt_phrases)
   is_doubtful = doubt_signs.any(sign => written.contains(sign)) or unhedged.size < words.size
   taxon = try parse_taxon(without_phrases(unhedged, neutral_phrases))
   Identification { taxon, is_doubtful }
+}
+
+spec fn is_hedge_at(words: [Text], at: Int) -> Bool {
+  is_word_at(words, at, "cf")
+    or is_word_at(words, at, "aff")
+    or is_word_at(words, at, "nr")
+    or (is_word_at(words, at, "ex") and is_word_at(words, at + 1, "gr"))
+    or (is_word_at(words, at, "s") and is_word_at(words, at + 1, "l"))
+    or (is_word_at(words, at, "sensu") and is_word_at(words, at + 1, "lato"))
+}
+
+spec fn is_word_at(words: [Text], at: Int, keyword: Str) -> Bool {
+  words.get(at) is some(word) and is_keyword(word, keyword)
 }
 
 // Reads just a genus and an epithet, with no marks.
@@ -66,6 +90,10 @@ fn is_keyword(word: Str, keyword: Str) -> Bool {
 }
 
 fn starts_with_phrase(words: [Text], phrase: [Text]) -> Bool {
+  claim result
+    == (words.size >= phrase.size
+      and every at, keyword in phrase { is_keyword(words[at], keyword) })
+
   if words.size < phrase.size { return false }
   for at, keyword in phrase {
     if not is_keyword(words[at], keyword) { return false }
@@ -79,8 +107,22 @@ fn is_phrase(words: [Text], phrase: [Text]) -> Bool {
 }
 
 fn without_phrases(words: [Text], phrases: [List<Text>]) -> List<Text> {
+  // If any of the phrases is there, the words get fewer.
+  claim if (every phrase in phrases { not phrase.is_empty() }) and result.size >= words.size {
+    every start in 0..words.size {
+      every phrase in phrases { not starts_with_phrase(words[start..], phrase) }
+    }
+  }
+
   var kept = List<Text>(), at = 0
   while at < words.size {
+    invariant kept.size <= at <= words.size
+    invariant if (every phrase in phrases { not phrase.is_empty() }) and kept.size == at {
+      every start in 0..at {
+        every phrase in phrases { not starts_with_phrase(words[start..], phrase) }
+      }
+    }
+
     if phrases.first_where(phrase => starts_with_phrase(words[at..], phrase)) is some(found) {
       at += found.size
     } else {

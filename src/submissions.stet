@@ -57,6 +57,15 @@ pub fn parse(file: Str, text: Str, scale: Timescale, renamings: Renamings) -> Su
 }
 
 fn read_line(file: Str, raw: Str, scale: Timescale) -> Line {
+  spec stated = unicode.trim(raw.trim_prefix("\u{feff}").cut('#').0)
+
+  // Only an empty line or a comment is passed over, and a name is all that's before the comment.
+  claim (result is :blank | :disabled_header) == stated.is_empty()
+  claim if result is :name(_, found) { names.parse(stated) == found }
+
+  // A line with a bar always ends the site above it.
+  claim if stated.has('|') { result is :header(_) | :faulty_header(_) }
+
   line = raw.trim_prefix("\u{feff}")  // Files that were joined have these in the middle too.
   (before_comment, comment) = line.cut('#')
   content = unicode.trim(before_comment)
