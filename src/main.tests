@@ -1,6 +1,7 @@
 // These tests run the real main on a simulated machine.
 import csv
 import server/scenarios { CommandResult, run_command, start_command, write_file }
+import ./archives { Archive }
 import ./model
 
 const example_intervals: Str = embed "../example/intervals.csv"
@@ -148,18 +149,32 @@ test "the table of finds shows how each line was resolved" with scenarios {
   })
 }
 
-test "the tables match a plain model" (entries: List<model.Entry>) with scenarios {
-  with_tool(() => {
-    write_file("i.csv", model.intervals_csv())
-    write_file("r.csv", model.renamings_csv)
-    expect table_rows("ranges", entries) == model.range_rows(entries)
-    expect table_rows("appearances", entries) == model.appearance_rows(entries)
-    expect table_rows("counts", entries) == model.count_rows(entries)
-  })
+test "the tables match a plain model" (finds: List<(model.Age, archives.Name)>) with scenarios {
+  expect_as_modeled(archives.with_a_site_each(finds))
 }
 
-fn table_rows(name: Str, entries: [model.Entry]) -> List<Text> {
-  result = run_command("-i i.csv -r r.csv -t {name} --csv", input: model.submission(entries))
-  expect result.exit_code == 0 and result.stderr == ""
-  result.stdout.lines()[1..].map(line => copy line)
+test "archives with faults, circles and several files match the model" (archive: Archive)
+    with scenarios {
+  expect_as_modeled(archive)
+}
+
+fn expect_as_modeled(archive: Archive) {
+  written = archive.write()
+  expected = [
+    ("ranges", model.range_rows(written.entries)),
+    ("appearances", model.appearance_rows(written.entries)),
+    ("counts", model.count_rows(written.entries)),
+    ("finds", model.find_rows(written.entries)),
+  ]
+  with_tool(() => {
+    write_file("i.csv", model.intervals_csv())
+    write_file("r.csv", written.renamings_csv)
+    for name, text in written.files { write_file(name, text) }
+    for (section, rows) in expected {
+      result = run_command("-i i.csv -r r.csv -t {section} --csv {written.files.keys().join(" ")}")
+      expect result.stdout.lines()[1..].map(line => copy line) == rows
+      expect result.stderr == written.stderr
+      expect result.exit_code == if written.stderr == "" { 0 } else { 1 }
+    }
+  })
 }

@@ -1,5 +1,5 @@
-// A slow, plain model of the whole command, which shares no code with it. It has four stages, and
-// finds what's certain and what's possible by trying each stage that a site could lie in.
+// A slow, plain model of the command's tables, which shares no code with it. It has four stages,
+// and finds what's certain and what's possible by trying each stage that a site could lie in.
 
 // Stage 0 is the oldest, and lasts from 40 to 30 million years ago.
 pub table Age | text: Str      | first: Int | last: Int | is_interval: Bool {
@@ -14,20 +14,16 @@ pub table Age | text: Str      | first: Int | last: Int | is_interval: Bool {
   backward    | "Late to Two"  | 1          | 3         | false
 }
 
-pub table Name | text: Str      | genus: Str | is_sure: Bool {
-  plain        | "Aus aa"       | "Aus"      | true
-  open         | "Aus sp."      | "Aus"      | true
-  queried      | "Aus? aa"      | "Aus"      | false
-  moved        | "Aus bb"       | "Bus"      | true
-  compared     | "Aus cf. bb"   | "Bus"      | false
-  halfway      | "Cus bb"       | "Bus"      | true
-  group        | "Ausia indet." | ""         | true
+// A find that counts. Its genus and its epithet are empty if it wasn't identified that far.
+pub data Entry {
+  age: Age,
+  genus: Text,
+  epithet: Text,
+  is_sure: Bool,
+  site: Text,
+  written: Text,
+  source: Text,
 }
-
-pub const renamings_csv = "old_name,new_name\nAus bb,Cus bb\nCus bb,Bus bb\n"
-
-// Each find has a site of its own.
-pub data Entry { age: Age, name: Name }
 
 fn start_of(stage: Int) -> Int { 40 - 10 * stage }
 fn Age.bounds(self) -> Text { "{start_of(@first)},{start_of(@last + 1)}" }
@@ -43,13 +39,9 @@ pub fn intervals_csv() -> Text {
     + intervals().reversed().map(age => "{age.text},{age.bounds()}\n").join("")
 }
 
-pub fn submission(entries: [Entry]) -> Text {
-  entries.map(entry => "site S | {entry.age.text}\n{entry.name.text}\n").join("")
-}
-
 fn ages_of(entries: [Entry], genus: Str, only_sure: Bool) -> List<Age> {
   entries
-    .filter(entry => entry.name.genus == genus and (entry.name.is_sure or not only_sure))
+    .filter(entry => entry.genus == genus and (entry.is_sure or not only_sure))
     .map(entry => entry.age)
 }
 
@@ -71,7 +63,7 @@ fn appearance_ages(entries: [Entry], genus: Str) -> List<Age?> {
   ]
 }
 
-const genera: List<Text> = ["Aus", "Bus"]
+const genera: List<Text> = ["Aus", "Bus", "Cus"]
 
 pub fn range_rows(entries: [Entry]) -> List<Text> {
   var rows = List<Text>()
@@ -101,11 +93,11 @@ pub fn appearance_rows(entries: [Entry]) -> List<Text> {
   var rows = List<Text>()
   for genus in genera {
     for kind, age in appearance_ages(entries, genus) {
-      for at, entry in entries {
-        if entry.name.genus != genus or entry.age != age { continue }
-        if kind < 2 and not entry.name.is_sure { continue }
+      for entry in entries {
+        if entry.genus != genus or entry.age != age { continue }
+        if kind < 2 and not entry.is_sure { continue }
         dating = "{entry.age.text},{entry.age.bounds()}"
-        rows.push("{genus},{labels[kind]},{dating},S,{entry.name.text},stdin:{2 * at + 2}")
+        rows.push("{genus},{labels[kind]},{dating},{entry.site},{entry.written},{entry.source}")
       }
     }
   }
@@ -135,5 +127,13 @@ pub fn count_rows(entries: [Entry]) -> List<Text> {
     }
 
     "{interval.text},{interval.bounds()},{certain},{doubtful},{range_through}"
+  })
+}
+
+pub fn find_rows(entries: [Entry]) -> List<Text> {
+  entries.map(entry => {
+    place = "{entry.source},{entry.site},{entry.age.text},{entry.age.bounds()}"
+    certainty = if entry.is_sure { "sure" } else { "doubtful" }
+    "{place},{entry.written},{entry.genus},{entry.epithet},{certainty}"
   })
 }
