@@ -34,7 +34,7 @@ pub table Fault | text: Str            | message: Str {
 pub table Aside | text: Str            | message: Str {
   empty         | " "                  | ""
   comment       | "# site was flooded" | ""
-  bad_name      | "  A. aa  # worn"    | "can't read the name 'A. aa'"
+  bad_name      | "\tA. aa  # worn"    | "can't read the name 'A. aa'"
 }
 
 pub table Margin | before: Str | after: Str {
@@ -66,6 +66,25 @@ pub fn with_a_site_each(finds: [(Age, Name)]) -> Archive {
     renamings: [(:aus, :cus), (:cus, :bus)],
     files: [File { before_any_header: none, sites, line_end: :unix }],
   }
+}
+
+// Drawn archives are mostly small. This one has every kind of line under every kind of header, each
+// fault below a good site, and finds that are repeated.
+pub fn with_everything(renamings: [(Genus, Genus)]) -> Archive {
+  var sites = List<Site>()
+  for at, name in Name.all {
+    finds = Margin.all.map(margin => Line.find(name, margin))
+    lines = finds[..1] + Aside.all.map(aside => Line.aside(aside)) + finds[1..]
+    for turn, fault in Fault.all {
+      sites.push(Site { header: :good(Age.all[(at + turn) % Age.all.size]), lines })
+      sites.push(Site { header: :faulty(fault), lines })
+    }
+  }
+
+  sites.push(sites[0])
+  files =
+    LineEnd.all.map(line_end => File { before_any_header: :find(:plain, :flush), sites, line_end })
+  Archive { renamings, files }
 }
 
 // The files of an archive, and what the command should make of them.

@@ -68,6 +68,24 @@ test "lines that can't be used are reported, and the rest still count" with scen
   })
 }
 
+test "an age that could be read in two ways dates no site, even as a note or a remark"
+    with scenarios {
+  (header, message) = each(
+    ("site X | A-B-C", "'A-B-C' could be more than one range of intervals"),
+    ("site X | A | A-B-C", "'A-B-C' is a second age; write a range as 'OLDER to YOUNGER'"),
+    ("Pit #1 | A-B-C", "left out, as the bar and the age after '#' may be part of a header"),
+  )
+  with_tool(() => {
+    write_file("i.csv", "name,start_ma,end_ma\nA,9,8\nA-B,8,7\nB-C,7,6\nC,6,5")
+    expect run_command("-i i.csv -t finds --csv", input: "site W | C\n{header}\nAus")
+      == CommandResult {
+        exit_code: 1,
+        stdout: "source,site,age,from,to,written,genus,species,identification\n",
+        stderr: "stdin:2: {message}\nstdin:3: left out, as its site is unknown until line 2 is mended\n",
+      }
+  })
+}
+
 test "a circular renaming is reported, whether or not a find uses it" with scenarios {
   (input, left_out) = each(
     ("", ""),
@@ -156,6 +174,12 @@ test "the tables match a plain model" (finds: List<(model.Age, archives.Name)>) 
 test "archives with faults, circles and several files match the model" (archive: Archive)
     with scenarios {
   expect_as_modeled(archive)
+}
+
+test "an archive with every kind of line matches the model" with scenarios {
+  chain: List<(archives.Genus, archives.Genus)> = [(:cus, :bus), (:aus, :cus)]
+  two_circles: List<(archives.Genus, archives.Genus)> = [(:aus, :cus), (:bus, :bus), (:cus, :aus)]
+  expect_as_modeled(archives.with_everything(each(chain, two_circles)))
 }
 
 fn expect_as_modeled(archive: Archive) {

@@ -25,6 +25,7 @@ test "marks may touch the name, and a comparison may repeat the genus" {
     "?Aus bus",
     "Aus? bus",
     "Aus bus?",
+    "Aus?bus",
     "\"Aus\" bus",
     "“Aus bus”",
     "'Aus' bus",
@@ -55,7 +56,13 @@ test "a find may be known only to its genus" {
 }
 
 test "a higher group isn't a genus" {
-  written = each("Theropoda indet.", "Theropoda gen. et sp. indet.", "Ceratopsidae", "Pinaceae sp.")
+  written = each(
+    "Theropoda indet.",
+    "Theropoda gen. et sp. indet.",
+    "Ceratopsidae",
+    "Centrosaurinae",
+    "Pinaceae sp.",
+  )
   expect parse(written) == Identification { taxon: :group, is_doubtful: false }
 }
 
