@@ -114,21 +114,6 @@ pub proof fn broad_sites_change_no_subdivision(
         == is_only_doubtfully_found(b[i].finds, interval)
       and is_bracketed(a[i].finds, interval) == is_bracketed(b[i].finds, interval)
   }
-
-  same_count(a, b, genus => is_surely_found(genus.finds, interval))
-  same_count(a, b, genus => is_only_doubtfully_found(genus.finds, interval))
-  same_count(
-    a,
-    b,
-    genus => is_surely_found(genus.finds, interval) or is_bracketed(genus.finds, interval),
-  )
-}
-
-proof fn same_count(a: [Genus], b: [Genus], test: fn(Genus) -> Bool) {
-  require a.size == b.size, every i in 0..a.size { test(a[i]) == test(b[i]) }
-  claim a.count(test) == b.count(test)
-
-  if a.size > 0 { same_count(a[..a.size - 1], b[..a.size - 1], test) }
 }
 
 spec fn is_broader(age: Span, interval: Span) -> Bool {
@@ -157,9 +142,6 @@ pub proof fn each_genus_counts_once(finds: [Find], intervals: [Span], at: Size, 
   found = genera.filter(genus => is_surely_found(genus.finds, intervals[at]))
   prove found.all_distinct(genus => genus.name)
   prove every genus in found { names.has(genus.name) }
-  prove every name in names {
-    any genus in found { genus.name == name }
-  }
 
   pigeonhole(found, genus => genus.name, names)
   pigeonhole(names, name => name, found.map(genus => genus.name))

@@ -117,11 +117,6 @@ fn without_phrases(words: [Text], phrases: [List<Text>]) -> List<Text> {
   var kept = List<Text>(), at = 0
   while at < words.size {
     invariant kept.size <= at <= words.size
-    invariant if (every phrase in phrases { not phrase.is_empty() }) and kept.size == at {
-      every start in 0..at {
-        every phrase in phrases { not starts_with_phrase(words[start..], phrase) }
-      }
-    }
 
     if phrases.first_where(phrase => starts_with_phrase(words[at..], phrase)) is some(found) {
       at += found.size

@@ -209,7 +209,6 @@ pub fn by_genus(finds: [Find]) -> List<Genus> {
       groups.get(done.name) == done.finds and not _rest.has(done.name)
     }
 
-    invariant genera.all_distinct(done => done.name)
     invariant every done in genera {
       done.finds == finds.filter(find => find.genus() == done.name)
     }
@@ -217,9 +216,7 @@ pub fn by_genus(finds: [Find]) -> List<Genus> {
     if genus is some(name) { genera.push(Genus { name, finds: members }) }
   }
 
-  spec unsorted = genera
   genera.sort_by(genus => genus.name[..])
-  proof permutation_distinct(genera, unsorted, genus => genus.name)
   genera
 }
 

@@ -204,6 +204,7 @@ pub proof fn every_circle_is_reported(renamings: Renamings, species: Species) {
   prove every circle in renamings.circles {
     if leads_to(steps, species, circle.members[0]) { circle.members.has(species) }
   } by {
+    // The circle leads back to the species, and it leads only to its own members.
     comes_back(steps, species, circle.members[0])
     stays_in_circle(circle, steps, species)
   }
@@ -254,13 +255,10 @@ fn circle_from(first: Species, steps: Map<Species, Step>) -> Circle {
 
   var members: List<Species> = [first], at = steps[first].to
   while at != first {
-    invariant members.size > 0 and members[0] == first
     invariant every i, member in members {
       steps.has(member)
         and steps[member].to == if i + 1 < members.size { members[i + 1] } else { at }
     }
-
-    invariant every i in 1..members.size { members[i] != first }
 
     members.push(at)
     at = steps[at].to

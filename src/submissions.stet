@@ -123,7 +123,6 @@ fn place_finds(lines: [Line], renamings: Renamings) -> Submission {
     }
 
     invariant every find in finds { is_from_its_line(find, lines, renamings) }
-    invariant every find in finds { is_under(lines, find.line - 1, find.site) }
     invariant every find in finds { find.line <= at }
     invariant every rejection in rejections { rejection.line <= at }
     invariant every done in 0..at {

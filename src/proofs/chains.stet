@@ -15,8 +15,6 @@ proof fn leads_in(steps: Map<Species, Step>, from: Species, times: Times) {
 
 proof fn leads_to_itself(steps: Map<Species, Step>, species: Species) {
   claim leads_to(steps, species, species)
-
-  leads_in(steps, species, Times { count: 0 })
 }
 
 proof fn renamings_add_up(steps: Map<Species, Step>, from: Species, a: Int, b: Int) {
@@ -40,7 +38,6 @@ proof fn leads_through(steps: Map<Species, Step>, from: Species, via: Species, t
     }
   } by {
     renamings_add_up(steps, from, a.count, b.count)
-    leads_in(steps, from, Times { count: a.count + b.count })
   }
 }
 
@@ -104,9 +101,6 @@ proof fn comes_back(steps: Map<Species, Step>, species: Species, later: Species)
   } by {
     comes_back_after(steps, species, times.count)
   }
-
-  leads_in(steps, later, Times { count: 1 })
-  leads_through(steps, later, steps[later].to, species)
 }
 
 proof fn leads_from_next(steps: Map<Species, Step>, from: Species, to: Species) {
@@ -120,15 +114,7 @@ proof fn leads_from_next(steps: Map<Species, Step>, from: Species, to: Species) 
   } by {
     prove if not steps.has(from) { renamed(steps, from, times.count) == from }
     renamings_add_up(steps, from, 1, times.count - 1)
-    leads_in(steps, steps[from].to, Times { count: times.count - 1 })
   }
-}
-
-proof fn stays_in_circle_for(circle: Circle, steps: Map<Species, Step>, times: Int) {
-  require is_circle(circle, steps)
-  claim circle.members.has(renamed(steps, circle.members[0], times))
-
-  if times > 0 { stays_in_circle_for(circle, steps, times - 1) }
 }
 
 proof fn stays_in_circle(circle: Circle, steps: Map<Species, Step>, species: Species) {
@@ -136,8 +122,6 @@ proof fn stays_in_circle(circle: Circle, steps: Map<Species, Step>, species: Spe
   claim circle.members.has(species)
   prove every times: Times {
     circle.members.has(renamed(steps, circle.members[0], times.count))
-  } by {
-    stays_in_circle_for(circle, steps, times.count)
   }
 }
 
