@@ -11,6 +11,9 @@
   oldest sure site's age to the end of the youngest's, would let one vaguely dated site stretch it.
 - **What becomes of a species whose renamings go round in a circle?** No genus can be chosen for it,
   so its finds are reported and left out. A species that's renamed to itself is such a circle.
+- **Should finds have to be indented?** They needn't be, so a header that has neither `site` nor a bar
+  can't always be told from a find. `Quarry` is taken for a genus, and an indented `Pit 5: Danian` is
+  reported as a bad name, and the finds below either one stay with the site above.
 - **The spec gives no formats.** Those in README.md are this program's own.
 
 ## Rules that must always hold

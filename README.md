@@ -51,19 +51,23 @@ option, a file that can't be read or a mistake in a CSV table, and 3 if the outp
 
 ## What's proved, and what's tested
 
-Proved, for any finds once they've been read:
+The proofs cover the steps between splitting up the input and laying out the tables, for calls that
+return. That the command ends, and doesn't crash, is only tested.
 
-- Adding or removing doubtful finds never changes a certain range, and none is ever cited for a
-  certain appearance.
-- A certain range is exactly the time that lies between sure finds. A possible range is the shortest
-  that takes in every find, and it contains the certain one.
-- Each count is as described above, so sites dated to a broad interval count in none of its
-  subdivisions.
-- Each find that has a genus is grouped under that genus, and under no other.
-- In the table of renamings, a species's old and new names lead to the same name, or both to none,
-  and never to a name that was replaced. A species that isn't renamed keeps its name.
+| Rule | Proved | Only tested |
+|-|-|-|
+| Doubt | A name with `?` or a quote is never read as sure, and nor is one whose words include another mark listed above. Its find keeps that doubt. Adding or removing doubtful finds never changes a certain range, and none is cited for a certain appearance. | Splitting a name into words and comparing them. Which taxon it names, that a good name is accepted, and that an unmarked one is sure. |
+| Broad ages | Adding or removing a genus's finds from a broad interval changes no count of its subdivisions. | Reading the table of intervals, and working out a header's age from it. |
+| Renamings | If the table is accepted, every row is obeyed. A find of a species takes the name that its rows lead to, and never one that was replaced. Finds under a species's old and new names are held by the same genus and by no other, whichever files they're in. | Reading the CSV and its names, which tables are refused, and that every file is read with the same table. |
+| Circles | Every circle is listed once, with its members in order, and nothing else is listed. A species is left without a name just when its rows lead into one. | Printing the list. |
+| No find is lost or misplaced | Each line that's read as a name gives either one find or one rejection, and each faulty line gives a rejection. A find has the site of the nearest header above it, with no faulty or commented-out header between. A name in such a place is only left out for a circle. | Splitting a file into lines, and telling which are headers. The reasons for rejections, printing them, and putting several files together. |
+| Ranges | A certain range is exactly the time that lies between sure finds. A possible range is the shortest that takes in every find, and it contains the certain one. | |
+| Records | Each end of a range has records, whose ages give that end. No find that could be cited reaches further, or as far with a closer dating, and all that tie are listed. | |
+| Counts | Each genus is listed once, with just its own finds, each as often as it was given. Each count of those genera is as described above. | The order of the genera and the intervals. |
 
-Only tested: reading the files, names and ages (so also recognizing a mark of doubt), applying the
-renamings to finds, finding circles, choosing which records to cite, and printing. The whole command
-is compared with a plain model on generated submissions, and run on a million finds, which takes
-about 3 seconds and 600 MB.
+Putting those results in the right cells, the options and the exit codes are only tested too. That an
+age starts before it ends is checked as it's read.
+
+The whole command is compared with a plain model, on generated archives that have faulty headers, bad
+names, circles and several files. Each mark of doubt is tried all through 18 forms of name. The
+command is also run on a million finds, which takes about 3 seconds and 600 MB.
