@@ -91,7 +91,7 @@ fn read_line(file: Str, raw: Str, scale: Timescale) -> Line {
 }
 
 // Gives each name its site and its latest genus, or says why it's left out.
-fn place_finds(lines: [Line], renamings: Renamings) -> Submission {
+fn place_finds(take lines: List<Line>, renamings: Renamings) -> Submission {
   // A find is what its own line says, at the site whose header is above it.
   claim every find in result.finds { is_from_its_line(find, lines, renamings) }
   claim every find in result.finds { is_under(lines, find.line - 1, find.site) }
@@ -116,31 +116,32 @@ fn place_finds(lines: [Line], renamings: Renamings) -> Submission {
   }
 
   var finds = List<Find>(), rejections = List<Rejection>(), heading = Heading.missing
-  for at, line in lines {
+  spec given = lines
+  for at, line in take lines {
     invariant match heading {
-      :site(site) => is_under(lines, at, site)
-      :missing | :unusable(_) => not has_site(lines, at)
+      :site(site) => is_under(given, at, site)
+      :missing | :unusable(_) => not has_site(given, at)
     }
 
-    invariant every find in finds { is_from_its_line(find, lines, renamings) }
+    invariant every find in finds { is_from_its_line(find, given, renamings) }
     invariant every find in finds { find.line <= at }
     invariant every rejection in rejections { rejection.line <= at }
     invariant every done in 0..at {
       finds.count(find => find.line == done + 1)
           + rejections.count(rejection => rejection.line == done + 1)
-        == if lines[done] is :blank | :header(_) | :disabled_header { 0 } else { 1 }
+        == if given[done] is :blank | :header(_) | :disabled_header { 0 } else { 1 }
     }
 
     invariant every done in 0..at {
-      if lines[done] is :name(_, found)
-          and has_site(lines, done)
+      if given[done] is :name(_, found)
+          and has_site(given, done)
           and not is_circular(found.taxon, renamings) {
         any find in finds { find.line == done + 1 }
       }
     }
 
     number = at + 1
-    match line {
+    match take line {
       :blank => {}
       :header(site) => heading = :site(site)
       :disabled_header => heading = :unusable(number)
