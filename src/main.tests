@@ -120,6 +120,16 @@ test "a bad table or a missing file stops the run before any output" with scenar
   })
 }
 
+test "an option that's given twice is refused, so that no table is passed over" with scenarios {
+  arguments = each("-r r.csv -r more.csv", "--intervals i.csv", "-t ranges -t counts")
+  with_tool(() => {
+    write_file("more.csv", "old_name,new_name\nAus aa,Bus aa\n")
+    refused = run_command("-i i.csv {arguments} example/finds.txt")
+    expect refused.exit_code == 2 and refused.stdout == ""
+    expect refused.stderr.contains("was given twice")
+  })
+}
+
 test "a reader that goes away ends the tool with 141" with scenarios {
   with_tool(() => {
     process = start_command("-i i.csv example/finds.txt")
