@@ -112,6 +112,9 @@ fn run(options: Options) -> Outcome {
 }
 
 fn main() -> u8 {
-  options = cli.read<Options>("fossil-ranges") catch e { return cli.report(e) }
+  options = cli.read<Options>("fossil-ranges", reject_repeats: true) catch e {
+    return cli.report(e)
+  }
+
   run(options).exit_code
 }
