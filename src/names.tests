@@ -86,6 +86,18 @@ test "a hedge that's joined on by a hyphen isn't taken for part of an epithet" {
   expect parse("Aus {epithet}") is none
 }
 
+test "a hedge in plain words isn't taken for an epithet or a subgenus" {
+  written = each(
+    "Aus uncertain",
+    "Aus group",
+    "Aus sp. possibly",
+    "Aus sp. hopefully",
+    "Aus (Probably) bus",
+    "Aus bus-sensu-lato",
+  )
+  expect parse(written) is none
+}
+
 test "a name that isn't understood in full is refused" {
   written = each(
     "",
