@@ -209,6 +209,51 @@ test "marks never cancel out, however many there are and however they're spaced"
     == Identification { taxon: form.taxon(), is_doubtful: not hedges.is_empty() }
 }
 
+const worded_hedges: List<Text> = [
+  "cf", "aff", "nr", "ex gr", "s l", "sensu lato", "cfr", "sl", "gr", "near", "group", "like",
+  "type", "ish", "maybe", "perhaps", "poss", "possible", "possibly", "prob", "probable", "probably",
+  "likely", "doubtful", "dubious", "questionable", "tentative", "uncertain", "unsure",
+]
+
+test "no hedge leaves a name sure, however it's attached and wherever it stands" {
+  for hedge in worded_hedges {
+    capitalized = hedge[..1].upper_ascii() + hedge[1..]
+    joined = hedge.replace(" ", "-")
+    attachments: List<Text> = [
+      " {hedge} ",
+      " {hedge}. ",
+      " {capitalized} ",
+      " ({hedge}) ",
+      " ({capitalized}) ",
+      " {joined} ",
+      "-{joined}",
+      "{joined}-",
+    ]
+    for form in Form.all {
+      for place in 0..form.places() {
+        for attachment in attachments {
+          written = form.written([(place, attachment)])
+          if parse(written) is some(found) {
+            expect (written, found.is_doubtful) == (written, true)
+          }
+        }
+      }
+    }
+  }
+}
+
+// No list has every hedge, so a sure name mustn't have room for a word that isn't understood.
+test "no word can follow a sure name, except an epithet after a genus or 'n. sp.'" (
+  letters: List<u8>,
+) {
+  word = "xx" + letters.map(letter => "{Char('a' + letter % 26)}").join("")
+  for form in Form.all {
+    if form is :genus | :only_subgenus | :unnamed { continue }
+    written = "{form.written([])} {word}"
+    expect (written, parse(written)) == (written, none)
+  }
+}
+
 // Many of these lines aren't names, and may be refused.
 test "no jumble of a name's words is sure if it has a mark, or doubtful if it has none" {
   words: List<Text> = ["", "Aus", "(Cus)", "bus", "sp.", "A.", "S", "n. sp.", "s.s.", "indet."]
