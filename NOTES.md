@@ -29,8 +29,10 @@
 ## Other rules
 
 - A name that isn't understood in full is refused, since the rest might be a hedge. That includes
-  authors, subspecies, `T. rex`, letters outside A to Z, and a hedge that's joined on by a hyphen, as
-  in `Aus cf-bus` or `Aus bus-like`. Remarks go after `#`, and cast no doubt.
+  authors, subspecies, `T. rex`, letters outside A to Z, and `Aus sp. bus` with no mark of doubt.
+- So is a name with a common hedge that isn't one of README.md's marks, as in `Aus uncertain` or
+  `Aus (Probably) bus`, or with any hedge joined on by a hyphen, as in `Aus cf-bus` or `Aus bus-like`.
+- Remarks go after `#`, and cast no doubt.
 - There's no list of real genera, so a misspelling, or `Bone fragments`, is taken for one. A bare
   name is a genus unless it ends in -idae, -inae or -aceae.
 - Renamings match the genus and the epithet exactly, ignoring any subgenus. They move doubtful finds

@@ -30,8 +30,12 @@ const neutral_phrases: List<List<Text>> = [
   ["sensu", "stricto"],
 ]
 
-// "Aus cf-bus" and "Aus bus-like" are hedged, and mustn't pass for epithets with a hyphen.
-const hedging_parts: List<Text> = ["cf", "aff", "nr", "near", "gr", "group", "like", "type"]
+// These aren't read as marks, but they do cast doubt, and mustn't pass for part of a name.
+const hedging_words: List<Text> = [
+  "cfr", "sl", "gr", "near", "group", "like", "type", "ish", "maybe", "perhaps", "poss", "possible",
+  "possibly", "prob", "probable", "probably", "likely", "doubtful", "dubious", "questionable",
+  "tentative", "uncertain", "unsure",
+]
 
 const family_endings: List<Text> = ["idae", "inae", "aceae"]
 
@@ -50,7 +54,8 @@ pub fn parse(written: Str) -> Identification? {
   words = words_without_signs(written)
   unhedged = without_phrases(words, doubt_phrases)
   is_doubtful = doubt_signs.any(sign => written.contains(sign)) or unhedged.size < words.size
-  taxon = try parse_taxon(without_phrases(unhedged, neutral_phrases))
+  if unhedged.any(word => holds_hedge(word)) { return none }
+  taxon = try parse_taxon(without_phrases(unhedged, neutral_phrases), is_doubtful)
   Identification { taxon, is_doubtful }
 }
 
@@ -70,6 +75,7 @@ spec fn is_word_at(words: [Text], at: Int, keyword: Str) -> Bool {
 // Reads just a genus and an epithet, with no marks.
 pub fn parse_species(written: Str) -> Species? {
   [genus, epithet] = unicode.words(written) else return none
+  if holds_hedge(genus) or holds_hedge(epithet) { return none }
   if is_genus(genus) and is_epithet(epithet) { Species { genus, epithet } } else { none }
 }
 
@@ -129,7 +135,17 @@ fn without_phrases(words: [Text], phrases: [List<Text>]) -> List<Text> {
   kept
 }
 
-fn parse_taxon(words: [Text]) -> Taxon? {
+// A hedge may be a whole word, or be joined on by a hyphen, as in "cf-bus" and "bus-like".
+fn holds_hedge(word: Str) -> Bool {
+  if not word.has('-') {
+    return hedging_words.any(hedge => word.equals_no_case_ascii(hedge))
+  }
+
+  parts = word.split('-').map(part => copy part)
+  without_phrases(parts, doubt_phrases).size < parts.size or parts.any(part => holds_hedge(part))
+}
+
+fn parse_taxon(words: [Text], is_doubtful: Bool) -> Taxon? {
   name = try words.first()
   if not is_capitalized(name) { return none }
   rest = if starts_with_subgenus(words[1..]) { words[4..] } else { words[1..] }
@@ -139,7 +155,8 @@ fn parse_taxon(words: [Text]) -> Taxon? {
     return if is_genus(name) { :genus(name) } else { :group }
   }
 
-  if not is_genus(name) { return none }
+  // Only a comparison, such as "Aus sp. cf. bus", has anything else before its epithet.
+  if not is_genus(name) or (rest.size > 1 and not is_doubtful) { return none }
   :species(Species { genus: name, epithet: try find_epithet(name, rest) })
 }
 
@@ -183,7 +200,6 @@ fn is_epithet(word: Str) -> Bool {
   word.size >= 2
     and word.split('-').all(part => part != "" and part.bytes.all(letter => letter is 'a'..='z'))
     and word is not "sp" | "spp" | "indet"
-    and not (word.has('-') and word.split('-').any(part => hedging_parts.has(part)))
 }
 
 fn is_label(word: Str) -> Bool {

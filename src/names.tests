@@ -67,7 +67,7 @@ test "a higher group isn't a genus" {
 }
 
 test "an epithet may have a hyphen, or begin like a mark" {
-  epithet = each("c-album", "c-affinis", "affinis", "spinosus")
+  epithet = each("c-album", "l-album", "c-affinis", "affinis", "spinosus", "dubius", "typus")
   expect parse("Aus {epithet}")
     == Identification { taxon: :species(Species { genus: "Aus", epithet }), is_doubtful: false }
 }
@@ -157,6 +157,12 @@ table Form      | template: Str                      | rank: Rank {
 
 type Rank = species | genus | group
 
+// A comparison is only a name if it has a mark.
+fn Form.reading(self, is_doubtful: Bool) -> Identification? {
+  if self is :repeated and not is_doubtful { return none }
+  Identification { taxon: @taxon(), is_doubtful }
+}
+
 fn Form.places(self) -> Int { @template.count("_") }
 
 fn Form.taxon(self) -> Taxon {
@@ -187,7 +193,7 @@ fn Form.written(self, hedges: [(Int, Text)]) -> Text {
 
 test "any one mark makes any form of name doubtful, and leaves its taxon alone" {
   for form in Form.all {
-    expect parse(form.written([])) == Identification { taxon: form.taxon(), is_doubtful: false }
+    expect parse(form.written([])) == form.reading(is_doubtful: false)
     for place in 0..form.places() {
       for mark in marks {
         written = form.written([(place, mark)])
@@ -205,8 +211,7 @@ test "marks never cancel out, however many there are and however they're spaced"
   hedges =
     choices.map(((place, mark)) => (Int(place) % form.places(), marks[Int(mark) % marks.size]))
   written = form.written(hedges).replace(" ", each(" ", " \t", "\u{a0}"))
-  expect parse(written)
-    == Identification { taxon: form.taxon(), is_doubtful: not hedges.is_empty() }
+  expect parse(written) == form.reading(is_doubtful: not hedges.is_empty())
 }
 
 const worded_hedges: List<Text> = [
@@ -275,4 +280,5 @@ test "no jumble of a name's words is sure if it has a mark, or doubtful if it ha
 test "a plain species has two words and no marks" {
   expect parse_species("Aus bus") == Species { genus: "Aus", epithet: "bus" }
   expect parse_species(each("Aus", "Aus sp", "Aus? bus", "Aus cf. bus", "Aus bus cus")) is none
+  expect parse_species(each("Aus cf-bus", "Aus bus-like", "Aus uncertain")) is none
 }
