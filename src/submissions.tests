@@ -63,6 +63,20 @@ test "finds below a header that's commented out aren't given to the site above i
   expect submission.rejections == [Rejection { line: 5, reason: :below_bad_header(4) }]
 }
 
+test "finds aren't given to the site above a header that has several slips" {
+  header = each(
+    "# site B Campanian",
+    "# # site B | Jurassic",
+    "Quarry #3 | late Campanian",
+    "Quarry #3: Campanian",
+    "  Site: B",
+    "  Pit 5: Campanian",
+  )
+  submission = submit("site A | Danian\n{header}\n  Aus bus")
+  expect submission.placed() == []
+  expect submission.rejections.last() == Rejection { line: 3, reason: :below_bad_header(2) }
+}
+
 test "an indented name that can't be used loses only its own line" {
   (name, reason) =
     each(("T. rex", Reason.bad_name("T. rex")), ("Ous ous", Reason.circular_name("Ous ous")))
