@@ -77,6 +77,32 @@ test "finds aren't given to the site above a header that has several slips" {
   expect submission.rejections.last() == Rejection { line: 3, reason: :below_bad_header(2) }
 }
 
+test "a header with any one or two slips still ends the site above it" {
+  // The first choice in each list is right, and the others are slips.
+  margins: List<Text> = ["", "  ", "\t"]
+  comments: List<Text> = ["", "# ", "#", "## ", "# # "]
+  keywords: List<Text> = ["site ", "", "Site: ", "site-", "stie ", "Locality "]
+  bars: List<Text> = [" | ", " ", ": ", ", ", "\t", " / "]
+  ages: List<Text> = [each("Campanian", "Late Cretaceous"), "", "Jurassic", "late Campanian"]
+  name = each("B", "Quarry", "Pit 5", "Quarry #3", "Hell creek")
+
+  var headers: List<(Text, Int)> = [("", 0)]
+  for choices in [margins, comments, keywords, [name], bars, ages] {
+    var longer = List<(Text, Int)>()
+    for (start, slips) in headers {
+      for at, choice in choices { longer.push((start + choice, slips + min(at, 1))) }
+    }
+
+    headers = longer.filter(((_, slips)) => slips <= 2)
+  }
+
+  passed_over = headers.map(((header, _)) => header).filter(header => {
+    submit("site A | Danian\n{header}\n  Aus bus").finds.any(find => find.site.name == "A")
+  })
+
+  expect passed_over == []
+}
+
 test "an indented name that can't be used loses only its own line" {
   (name, reason) =
     each(("T. rex", Reason.bad_name("T. rex")), ("Ous ous", Reason.circular_name("Ous ous")))
