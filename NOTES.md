@@ -12,8 +12,8 @@
 - **What becomes of a species whose renamings go round in a circle?** No genus can be chosen for it,
   so its finds are reported and left out. A species that's renamed to itself is such a circle.
 - **Should finds have to be indented?** They needn't be, so a header that has neither `site` nor a bar
-  can't always be told from a find. `Quarry` is taken for a genus, and an indented `Pit 5: Danian` is
-  reported as a bad name, and the finds below either one stay with the site above.
+  can't always be told from a find or a comment. `Quarry` or `Danian` alone is taken for a genus, and
+  `# Pit 5: Danian` for a remark, and the finds below stay with the site above, with no message.
 - **The spec gives no formats.** Those in README.md are this program's own.
 
 ## Rules that must always hold
@@ -40,11 +40,15 @@
 - A species with two different new names is a mistake in the table, and stops the run.
 - A species whose renamings lead into a circle is left out, like those in it. A circle is reported
   even if no find uses it.
-- A line that starts with `site`, or has a `|` before any `#`, is a header. After a header that's
-  faulty or commented out, or an unreadable line that isn't indented, each find is reported and left
-  out until the next good header.
-- A find or a comment that has a `|` and then an age after its `#`, as in `Quarry #3 | Campanian`, is
-  taken for a faulty header.
+- A line that starts with the word `site`, or has a `|` before any `#`, is a header. After a header
+  that's faulty or commented out, each find is reported and left out until the next good header.
+- These may have been meant as headers, so they count as faulty or commented-out ones:
+  - an unreadable line that isn't indented, has a `|` or names an interval, as `Pit 5: Danian` does
+  - a comment that starts with the word `site`, and has a `|` or names an interval
+  - a find or a comment that has a `|` and then an age after its `#`, as in `Quarry #B | Campanian`
+  - a find or a comment that isn't indented, and whose `#` is followed at once by a digit and later
+    by a `|` or an interval's name, as in `Quarry #3 | Jurassic`
+- In a header, a `#` before the first `|` is part of the site's name.
 - A header whose first note is itself an age, as in `site A | Campanian | Maastrichtian`, is refused.
 - A site ends with its file. Sites may share a name, and each keeps its own age.
 - Intervals' names ignore case and spacing. Dates are from 0 up, with at most six decimals. An age

@@ -26,7 +26,7 @@ pub table Fault | text: Str            | message: Str {
   unknown_age   | "site X | Five"      | "'Five' isn't an interval in the table, or a range of two"
   second_age    | "site X | One | Two" | "'Two' is a second age; write a range as 'OLDER to YOUNGER'"
   prose         | "Pit 5: One"         | "can't read 'Pit 5: One' as a name or as a site's header"
-  hidden        | "Pit #5 | One"       | "left out, as the bar and the age after '#' may be part of a header"
+  hidden        | "Pit #5 | One"       | "left out, as what's after '#' may be part of a header"
   disabled      | "# site X | One"     | ""
 }
 

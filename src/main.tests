@@ -73,7 +73,7 @@ test "an age that could be read in two ways dates no site, even as a note or a r
   (header, message) = each(
     ("site X | A-B-C", "'A-B-C' could be more than one range of intervals"),
     ("site X | A | A-B-C", "'A-B-C' is a second age; write a range as 'OLDER to YOUNGER'"),
-    ("Pit #1 | A-B-C", "left out, as the bar and the age after '#' may be part of a header"),
+    ("Pit #1 | A-B-C", "left out, as what's after '#' may be part of a header"),
   )
   with_tool(() => {
     write_file("i.csv", "name,start_ma,end_ma\nA,9,8\nA-B,8,7\nB-C,7,6\nC,6,5")

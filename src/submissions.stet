@@ -24,7 +24,7 @@ pub type Reason =
 pub fn Reason.message(self) -> Text {
   match self {
     :bad_header => "a header has to read 'site NAME | AGE'"
-    :hidden_header => "left out, as the bar and the age after '#' may be part of a header"
+    :hidden_header => "left out, as what's after '#' may be part of a header"
     :unknown_age(age) => "'{age}' isn't an interval in the table, or a range of two"
     :ambiguous_age(age) => "'{age}' could be more than one range of intervals"
     :second_age(age) => "'{age}' is a second age; write a range as 'OLDER to YOUNGER'"
@@ -70,24 +70,26 @@ fn read_line(file: Str, raw: Str, scale: Timescale) -> Line {
   (before_comment, comment) = line.cut('#')
   content = unicode.trim(before_comment)
   remark = comment else ""
+  is_indented = line.chars.first() is some(c) and c.is_space()
+  has_hidden_header = hides_header(remark, is_indented, scale)
   if content.is_empty() {
-    return if is_disabled_header(remark) or hides_header(remark, scale) {
+    return if has_hidden_header or is_disabled_header(remark, scale) {
       :disabled_header
     } else {
       :blank
     }
   }
 
-  if looks_like_header(content) {
+  // Either sign is enough, so that a header with one slip in it is still known for one.
+  if content.has('|') or starts_with_keyword(content) {
     site = parse_header(file, line, scale) catch reason { return :faulty_header(reason) }
     return :header(Frozen.of(site))
   }
 
-  if hides_header(remark, scale) { return :faulty_header(:hidden_header) }
+  if has_hidden_header { return :faulty_header(:hidden_header) }
   if names.parse(content) is some(found) { return :name(unicode.words(content).join(" "), found) }
-
-  is_indented = not line.starts_with(content)
-  if is_indented { :faulty_name(content) } else { :faulty_header(:bad_name_or_header(content)) }
+  if is_indented and not has_bar_or_age(line, scale) { return :faulty_name(content) }
+  :faulty_header(:bad_name_or_header(content))
 }
 
 // Gives each name its site and its latest genus, or says why it's left out.
@@ -239,20 +241,25 @@ fn Heading.usable_site(self) -> Frozen<Site> {
   }
 }
 
-// Either sign is enough, so that a header with one slip in it is still known for one.
-fn looks_like_header(content: Str) -> Bool {
-  content.has('|') or after_keyword(content) is not none
-}
+fn has_bar_or_age(text: Str, scale: Timescale) -> Bool { text.has('|') or scale.is_named_in(text) }
 
 // A header that has been commented out still ends the site above it.
-fn is_disabled_header(comment: Str) -> Bool {
-  comment.has('|') and after_keyword(comment.trim_chars("#")) is not none
+fn is_disabled_header(comment: Str, scale: Timescale) -> Bool {
+  text = unicode.trim_where(comment, c => c == '#' or c.is_space())
+  starts_with_keyword(text) and has_bar_or_age(text, scale)
 }
 
 // "Quarry #3 | Campanian" only lacks its keyword, and mustn't be read as a genus and a remark.
-fn hides_header(remark: Str, scale: Timescale) -> Bool {
+fn hides_header(remark: Str, is_indented: Bool, scale: Timescale) -> Bool {
+  is_numbered = remark.get(0) is some('0'..='9')
+  if is_numbered and not is_indented { return has_bar_or_age(remark, scale) }
   (_, some(fields)) = remark.cut('|') else return false
   fields.split('|').any(field => scale.is_age(field.cut('#').0))
+}
+
+// This takes in "Site:" and "site5", which a good header can't begin with.
+fn starts_with_keyword(text: Str) -> Bool {
+  unicode.split_prefix_where(text, c => unicode.is_letter(c)).0.equals_no_case_ascii("site")
 }
 
 fn after_keyword(text: Str) -> Str? {

@@ -117,6 +117,13 @@ test "a remark may name an age, or have a bar that no age follows" {
   expect submission.placed() == ["3 Aus A Danian"] and submission.rejections == []
 }
 
+test "a remark may be a specimen's number, even with a bar or an age if the find is indented" {
+  find = each("Aus bus #12", "  Aus bus #12 | worn", "  Aus bus #12 from the Campanian")
+  submission = submit("site A | Danian\n{find}\nSitenia bus")
+  expect submission.placed() == ["2 Aus A Danian", "3 Sitenia A Danian"]
+  expect submission.rejections == []
+}
+
 test "a find needs a header" {
   expect submit("Aus bus") == Submission { rejections: [Rejection { line: 1, reason: :no_header }] }
 }

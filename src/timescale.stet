@@ -59,6 +59,27 @@ pub fn Timescale.is_age(self, text: Str) -> Bool {
   true
 }
 
+// Whether an interval's name stands anywhere in the text, other than as part of a longer word.
+pub fn Timescale.is_named_in(self, text: Str) -> Bool {
+  key = key_of(text)
+  var starts: List<Int> = [0], ends = List<Int>()
+  for (at, c) in unicode.char_indices(key) {
+    if unicode.is_letter(c) or c.is_digit() { continue }
+    ends.push(at)
+    starts.push(at + c.utf8_size())
+  }
+
+  ends.push(key.size)
+  for first, start in starts {
+    for end in ends[first..] {
+      if end - start > @longest_key { break }
+      if @by_key.has(key[start..end]) { return true }
+    }
+  }
+
+  false
+}
+
 // A name may itself hold a separator, so each one is tried, as far as the first name could reach.
 fn Timescale.readings_as_range(self, key: Str) -> List<Interval> {
   var readings = List<Interval>()

@@ -37,6 +37,11 @@ test "names may hold a separator, unless a range could then be read in two ways"
   expect scale.resolve("A-B-C") fails :ambiguous
 }
 
+test "an interval's name is noticed among other words, but not inside one" {
+  expect sample().is_named_in(each("Danian", "Pit 5:danian?", "é–late  Cretaceous, perhaps"))
+  expect not sample().is_named_in(each("", "Jordanian", "Danian2", "late, Cretaceous", "é – ?"))
+}
+
 test "intervals are listed oldest first, each ahead of its subdivisions" {
   expect with_rows("Late,5,0\nEarly,9,5\nWhole,9,0").intervals().map(interval => interval.name)
     == ["Whole", "Early", "Late"]
