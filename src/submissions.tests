@@ -124,6 +124,11 @@ test "a remark may be a specimen's number, even with a bar or an age if the find
   expect submission.rejections == []
 }
 
+test "a find after a word processor's line break isn't lost in the remark above" {
+  expect submit("site A | Danian\n  Aus bus  # a tooth\u{2028}  Cus dus").placed()
+    == ["2 Aus A Danian", "3 Cus A Danian"]
+}
+
 test "a find needs a header" {
   expect submit("Aus bus") == Submission { rejections: [Rejection { line: 1, reason: :no_header }] }
 }
