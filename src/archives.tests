@@ -47,6 +47,9 @@ pub table LineEnd | text: Str {
   unix            | "\n"
   windows         | "\r\n"
   old_mac         | "\r"
+  vertical_tab    | "\u{b}"
+  line_separator  | "\u{2028}"
+  paragraph       | "\u{2029}"
 }
 
 pub type Line = find(Name, Margin) | aside(Aside)
@@ -70,7 +73,7 @@ pub fn with_a_site_each(finds: [(Age, Name)]) -> Archive {
 
 // Drawn archives are mostly small. This one has every kind of line under every kind of header, each
 // fault below a good site, and finds that are repeated.
-pub fn with_everything(renamings: [(Genus, Genus)]) -> Archive {
+pub fn with_everything(renamings: [(Genus, Genus)], line_ends: [LineEnd]) -> Archive {
   var sites = List<Site>()
   for at, name in Name.all {
     finds = Margin.all.map(margin => Line.find(name, margin))
@@ -83,7 +86,7 @@ pub fn with_everything(renamings: [(Genus, Genus)]) -> Archive {
 
   sites.push(sites[0])
   files =
-    LineEnd.all.map(line_end => File { before_any_header: :find(:plain, :flush), sites, line_end })
+    line_ends.map(line_end => File { before_any_header: :find(:plain, :flush), sites, line_end })
   Archive { renamings, files }
 }
 

@@ -189,7 +189,8 @@ test "archives with faults, circles and several files match the model" (archive:
 test "an archive with every kind of line matches the model" with scenarios {
   chain: List<(archives.Genus, archives.Genus)> = [(:cus, :bus), (:aus, :cus)]
   two_circles: List<(archives.Genus, archives.Genus)> = [(:aus, :cus), (:bus, :bus), (:cus, :aus)]
-  expect_as_modeled(archives.with_everything(each(chain, two_circles)))
+  line_ends = each(archives.LineEnd.all.chunks(3).map(chunk => copy chunk))
+  expect_as_modeled(archives.with_everything(each(chain, two_circles), line_ends))
 }
 
 fn expect_as_modeled(archive: Archive) {
