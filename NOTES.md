@@ -50,6 +50,7 @@
     by a `|` or an interval's name, as in `Quarry #3 | Jurassic`
 - In a header, a `#` before the first `|` is part of the site's name.
 - A header whose first note is itself an age, as in `site A | Campanian | Maastrichtian`, is refused.
+- A submission's lines may end with LF, CR LF, CR, or a word processor's vertical tab, U+2028 or U+2029.
 - A site ends with its file. Sites may share a name, and each keeps its own age.
 - Intervals' names ignore case and spacing. Dates are from 0 up, with at most six decimals. An age
   with a qualifier, such as `late Campanian` or `Campanian?`, is refused unless the table lists it.

@@ -50,10 +50,17 @@ type Line =
 // The site that the next find belongs to.
 type Heading = missing | unusable(line: Int) | site(Frozen<Site>)
 
+// Besides LF. The last three come with text that's pasted from a word processor.
+const line_ends: List<Text> = ["\r\n", "\r", "\u{b}", "\u{2028}", "\u{2029}"]
+
 pub fn parse(file: Str, text: Str, scale: Timescale, renamings: Renamings) -> Submission {
-  lines =
-    text.replace("\r\n", "\n").replace("\r", "\n").lines().map(raw => read_line(file, raw, scale))
+  lines = with_plain_line_ends(text).lines().map(raw => read_line(file, raw, scale))
   place_finds(lines, renamings)
+}
+
+fn with_plain_line_ends(take text: Text) -> Text {
+  for line_end in line_ends { text = text.replace(line_end, "\n") }
+  text
 }
 
 fn read_line(file: Str, raw: Str, scale: Timescale) -> Line {
