@@ -14,6 +14,17 @@
 - **Should finds have to be indented?** They needn't be, so a header that has neither `site` nor a bar
   can't always be told from a find or a comment. `Quarry` or `Danian` alone is taken for a genus, and
   `# Pit 5: Danian` for a remark, and the finds below stay with the site above, with no message.
+  Requiring finds to be indented would catch the first two, but would refuse files that work today.
+- **Should there be a list of real genera and species?** Without one, a name is judged by its form,
+  with no message. `Triceratops indet.` is taken for a higher group, and left out of that genus's
+  range. `Theropoda` alone, a misspelling or `Bone fragments` is taken for a genus. A hedge that the
+  program doesn't know, as in `Triceratops hopefully`, is taken for the epithet of a sure find.
+- **Should a remark or a note cast doubt?** None does, so `Aus bus  # ?` is a sure find, and
+  `site A | Campanian | or Maastrichtian` is dated to the Campanian alone.
+- **Should `Aus sp.` move when every named species has left *Aus*?** It doesn't, since the table
+  renames only species. So a genus that's no longer used can still get a row and be counted.
+- **Is a file that's named twice a mistake?** It's read twice. That doubles its finds and its records,
+  but changes no range and no count of genera.
 - **The spec gives no formats.** Those in README.md are this program's own.
 
 ## Rules that must always hold
@@ -32,11 +43,9 @@
   authors, subspecies, `T. rex`, letters outside A to Z, and `Aus sp. bus` with no mark of doubt.
 - So is a name with a common hedge that isn't one of README.md's marks, as in `Aus uncertain` or
   `Aus (Probably) bus`, or with any hedge joined on by a hyphen, as in `Aus cf-bus` or `Aus bus-like`.
-- Remarks go after `#`, and cast no doubt.
-- There's no list of real genera, so a misspelling, or `Bone fragments`, is taken for one. A bare
-  name is a genus unless it ends in -idae, -inae or -aceae.
-- Renamings match the genus and the epithet exactly, ignoring any subgenus. They move doubtful finds
-  too, but never `Aus sp.`, even if every named species has left *Aus*.
+- A bare name is a genus unless it ends in -idae, -inae or -aceae.
+- Renamings match the genus and the epithet exactly, ignoring a find's subgenus. They move doubtful
+  finds too.
 - A species with two different new names is a mistake in the table, and stops the run.
 - A species whose renamings lead into a circle is left out, like those in it. A circle is reported
   even if no find uses it.

@@ -33,6 +33,9 @@ An age is an interval's name, or two joined by a dash or `to`. A find is written
 | `Theropoda indet.`, `Ceratopsidae` | a higher group, which counts under no genus |
 | any of those with `?`, quotes, `cf.`, `aff.`, `nr.`, `ex gr.`, `s.l.` or `sensu lato` | the same, but doubtful |
 
+Only those marks make a find doubtful. Other common hedges, such as `probably`, get the name refused.
+Any name that's followed by `indet.` is taken for a higher group, so write `Aus sp.` for a genus.
+
 ## What it writes
 
 A site could lie anywhere within its age, so:
@@ -51,12 +54,13 @@ option, a file that can't be read or a mistake in a CSV table, and 3 if the outp
 
 ## What's proved, and what's tested
 
-The proofs cover the steps between splitting up the input and laying out the tables, for calls that
-return. That the command ends, and doesn't crash, is only tested.
+The proofs cover some of the steps between splitting up the input and laying out the tables, as listed
+below. They take the genus in a name and the dates of a site as given. Reading those is only tested,
+and so is that the command ends and doesn't crash.
 
 | Rule | Proved | Only tested |
 |-|-|-|
-| Doubt | A name with `?` or a quote is never read as sure, and nor is one whose words include another mark listed above. Its find keeps that doubt. Adding or removing doubtful finds never changes a certain range, and none is cited for a certain appearance. | Splitting a name into words and comparing them. Which taxon it names, that a good name is accepted, and that an unmarked one is sure. |
+| Doubt | A name with `?` or a quote is never read as sure, and nor is one whose words include another mark listed above. Its find keeps that doubt. Adding or removing doubtful finds never changes a certain range, and none is cited for a certain appearance. | Splitting a name into words and comparing them. Which taxon it names, that a good name is accepted, that an unmarked one is sure, and that other hedges are refused. |
 | Broad ages | Adding or removing a genus's finds from a broad interval changes no count of its subdivisions. | Reading the table of intervals, and working out a header's age from it. |
 | Renamings | If the table is accepted, every row is obeyed. A find of a species takes the name that its rows lead to, and never one that was replaced. Finds under a species's old and new names are held by the same genus and by no other, whichever files they're in. | Reading the CSV and its names, which tables are refused, and that every file is read with the same table. |
 | Circles | Every circle is listed once, with its members in order, and nothing else is listed. A species is left without a name just when its rows lead into one. | Printing the list. |
@@ -69,5 +73,6 @@ Putting those results in the right cells, the options and the exit codes are onl
 age starts before it ends is checked as it's read.
 
 The whole command is compared with a plain model, on generated archives that have faulty headers, bad
-names, circles and several files. Each mark of doubt is tried all through 18 forms of name. The
-command is also run on a million finds, which takes about 3 seconds and 600 MB.
+names, circles and several files. Each mark of doubt and each other known hedge is tried all through
+18 forms of name, and headers are tried with every one or two of a list of slips. The command is also
+run on a million finds, which takes about 3 seconds and 600 MB.
