@@ -39,7 +39,7 @@ test "standard input is read if there's no file, or for a dash" with scenarios {
 
 test "a site doesn't carry over into the next file" with scenarios {
   with_tool(() => {
-    write_file("more", "Aus bus\n")
+    write_file("more", "  Aus bus\n")
     expect run_command("-i i.csv -r r.csv example/finds.txt more") == CommandResult {
       exit_code: 1,
       stdout: example_report,
@@ -77,7 +77,7 @@ test "an age that could be read in two ways dates no site, even as a note or a r
   )
   with_tool(() => {
     write_file("i.csv", "name,start_ma,end_ma\nA,9,8\nA-B,8,7\nB-C,7,6\nC,6,5")
-    expect run_command("-i i.csv -t finds --csv", input: "site W | C\n{header}\nAus")
+    expect run_command("-i i.csv -t finds --csv", input: "site W | C\n{header}\n  Aus")
       == CommandResult {
         exit_code: 1,
         stdout: "source,site,age,from,to,written,genus,species,identification\n",
@@ -90,7 +90,7 @@ test "a circular renaming is reported, whether or not a find uses it" with scena
   (input, left_out) = each(
     ("", ""),
     (
-      "site A | Danian\nAus aa",
+      "site A | Danian\n  Aus aa",
       "stdin:2: left out, as the renamings of Aus aa go round in a circle\n",
     ),
   )
@@ -149,7 +149,7 @@ test "one table can be printed by itself" with scenarios {
 
 test "CSV leaves a missing value empty, and needs a table" with scenarios {
   with_tool(() => {
-    expect run_command("-i i.csv --table ranges --csv", input: "site A | Danian\nAus?")
+    expect run_command("-i i.csv --table ranges --csv", input: "site A | Danian\n  Aus?")
       == CommandResult {
         stdout: """
           genus,certain_first,certain_last,certain_from,certain_to,possible_from,possible_to,finds,doubtful
@@ -165,7 +165,7 @@ test "CSV leaves a missing value empty, and needs a table" with scenarios {
 
 test "the table of finds shows how each line was resolved" with scenarios {
   input =
-    "site A, b | campanian-danian\n\"Manospondylus\" gigas\nsite =1 | Danian\nTheropoda indet."
+    "site A, b | campanian-danian\n  \"Manospondylus\" gigas\nsite =1 | Danian\n  Theropoda indet."
   with_tool(() => {
     result = run_command("-i i.csv -r r.csv --table finds --csv", input: input)
     expect result.exit_code == 0 and result.stderr == ""

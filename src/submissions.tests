@@ -16,7 +16,7 @@ test "each find takes the age of the header above it" {
     "  Aus bus  # one tooth | worn?",
     "",
     "SITE B|Campanian-Danian # roughly",
-    "Cus sp.",
+    " Cus sp.",
     "\tTheropoda indet.",
   ]
   submission = submit(lines.join(each("\n", "\r\n", "\r")))
@@ -28,7 +28,7 @@ test "each find takes the age of the header above it" {
 
 test "a renamed species moves to its latest genus, and keeps its doubt" {
   submission =
-    submit("site A | Danian\nManospondylus gigas\nManospondylus cf. gigas\nManospondylus sp.")
+    submit("site A | Danian\n Manospondylus gigas\n Manospondylus cf. gigas\n Manospondylus sp.")
   expect submission.placed()
     == ["2 Tyrannosaurus A Danian", "3 Tyrannosaurus A Danian", "4 Manospondylus A Danian"]
   expect submission.finds.map(find => find.is_doubtful) == [false, true, false]
@@ -113,13 +113,13 @@ test "an indented name that can't be used loses only its own line" {
 
 test "a remark may name an age, or have a bar that no age follows" {
   remark = each("# Campanian", "# Campanian | reworked", "# tooth | not Campanian", "#|")
-  submission = submit("site A | Danian\n{remark}\nAus bus {remark}")
+  submission = submit("site A | Danian\n{remark}\n  Aus bus {remark}")
   expect submission.placed() == ["3 Aus A Danian"] and submission.rejections == []
 }
 
 test "a remark may be a specimen's number, even with a bar or an age if the find is indented" {
   find = each("Aus bus #12", "  Aus bus #12 | worn", "  Aus bus #12 from the Campanian")
-  submission = submit("site A | Danian\n{find}\nSitenia bus")
+  submission = submit("site A | Danian\n{find}\n  Sitenia bus")
   expect submission.placed() == ["2 Aus A Danian", "3 Sitenia A Danian"]
   expect submission.rejections == []
 }
@@ -130,14 +130,15 @@ test "a find after a word processor's line break isn't lost in the remark above"
 }
 
 test "a find needs a header" {
-  expect submit("Aus bus") == Submission { rejections: [Rejection { line: 1, reason: :no_header }] }
+  expect submit("  Aus bus")
+    == Submission { rejections: [Rejection { line: 1, reason: :no_header }] }
 }
 
 test "any line below a header is a find, a header, a comment or a rejection" (line: Text) {
   if line.chars.any(c => c is '\n' | '\r' | '\u{b}' | '\u{2028}' | '\u{2029}') { return }
   submission = submit("site A | Danian\n{line}")
   is_ignored = unicode.trim(line.trim_prefix("\u{feff}").cut('#').0).is_empty()
-  is_header = submit("{line}\nAus bus").finds.size == 1
+  is_header = submit("{line}\n  Aus bus").finds.size == 1
   expect submission.finds.size + submission.rejections.size
     == if is_ignored or is_header { 0 } else { 1 }
 }
