@@ -48,6 +48,57 @@ test "a site doesn't carry over into the next file" with scenarios {
   })
 }
 
+test "finds below a name at the margin don't take the age of the site above" with scenarios {
+  input = "site A | Campanian\n  Aus bus\n{each("Danian", "Quarry", "Upper bed")}\n  Cus dus\n"
+  with_tool(() => {
+    expect run_command("-i i.csv -t ranges --csv", input: input) == CommandResult {
+      exit_code: 1,
+      stdout: """
+        genus,certain_first,certain_last,certain_from,certain_to,possible_from,possible_to,finds,doubtful
+        Aus,Campanian,Campanian,,,83.6,72.1,1,0
+
+        """,
+      stderr: """
+        stdin:3: a find has to be indented, and a header has to read 'site NAME | AGE'
+        stdin:4: left out, as its site is unknown until line 3 is mended
+
+        """,
+    }
+  })
+}
+
+test "each line of a list at the margin is told to be indented" with scenarios {
+  input = """
+    site A | Campanian
+      Aus bus
+    Upper bed
+      Cus dus
+    site B | Maastrichtian
+    Eus fus
+    Gus sp.
+    site C | Danian
+      Cus dus
+    """
+  with_tool(() => {
+    expect run_command("-i i.csv -t finds --csv", input: input) == CommandResult {
+      exit_code: 1,
+      stdout: """
+        source,site,age,from,to,written,genus,species,identification
+        stdin:2,A,Campanian,83.6,72.1,Aus bus,Aus,bus,sure
+        stdin:9,C,Danian,66,61.6,Cus dus,Cus,dus,sure
+
+        """,
+      stderr: """
+        stdin:3: a find has to be indented, and a header has to read 'site NAME | AGE'
+        stdin:4: left out, as its site is unknown until line 3 is mended
+        stdin:6: a find has to be indented, and a header has to read 'site NAME | AGE'
+        stdin:7: a find has to be indented, and a header has to read 'site NAME | AGE'
+
+        """,
+    }
+  })
+}
+
 test "lines that can't be used are reported, and the rest still count" with scenarios {
   bad_lines =
     concat(["  Aus b", [0xff], "s\u{1b}[31m\nsite X | Triassic\n  Aus bus\nsite Y\nT. rex\n"])

@@ -26,6 +26,23 @@ test "each find takes the age of the header above it" {
   expect submission.rejections == []
 }
 
+test "any white space indents a find, and a byte order mark is passed over" {
+  lines: List<Text> = [
+    "\u{feff}site A | Campanian",
+    " Aus bus",
+    "# collected in two seasons",
+    "",
+    "\tCus?",
+    "  site B | Danian",
+    "{each("\u{a0}", "\u{2003}", "\u{3000}")}Eus sp.",
+    "\u{feff}  Gus hus",
+  ]
+  submission = submit(lines.join("\n"))
+  expect submission.placed()
+    == ["2 Aus A Campanian", "5 Cus A Campanian", "7 Eus B Danian", "8 Gus B Danian"]
+  expect submission.rejections == []
+}
+
 test "a renamed species moves to its latest genus, and keeps its doubt" {
   submission =
     submit("site A | Danian\n Manospondylus gigas\n Manospondylus cf. gigas\n Manospondylus sp.")
