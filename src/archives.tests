@@ -18,6 +18,8 @@ pub type Genus = aus | bus | cus
 
 fn Genus.text(self) -> Text { ["Aus", "Bus", "Cus"][Int(self)] }
 
+const not_indented: Str = "a find has to be indented, and a header has to read 'site NAME | AGE'"
+
 // A header that's commented out has no message of its own.
 pub table Fault | text: Str            | message: Str {
   no_bar        | "  site X One"       | "a header has to read 'site NAME | AGE'"
@@ -27,6 +29,9 @@ pub table Fault | text: Str            | message: Str {
   second_age    | "site X | One | Two" | "'Two' is a second age; write a range as 'OLDER to YOUNGER'"
   prose         | "Pit 5: One"         | "can't read 'Pit 5: One' as a name or as a site's header"
   hidden        | "Pit #5 | One"       | "left out, as what's after '#' may be part of a header"
+  just_an_age   | "One"                | not_indented
+  just_a_place  | "\u{feff}Upper bed"  | not_indented
+  flush_find    | "Aus cf. bb  # worn" | not_indented
   disabled      | "# site X | One"     | ""
 }
 
@@ -38,9 +43,9 @@ pub table Aside | text: Str            | message: Str {
 }
 
 pub table Margin | before: Str | after: Str {
-  flush          | ""          | ""
-  indented       | "\t"        | " "
-  remarked       | "  "        | "  # cf. aa? | One side"
+  spaced         | " "         | ""
+  tabbed         | "\t"        | " "
+  remarked       | "\u{a0} "   | "  # cf. aa? | One side"
 }
 
 pub table LineEnd | text: Str {
@@ -64,7 +69,7 @@ pub data Archive { renamings: List<(Genus, Genus)>, files: Files }
 
 // An archive with no faults, in which Aus bb has moved to Cus and then to Bus.
 pub fn with_a_site_each(finds: [(Age, Name)]) -> Archive {
-  sites = finds.map(((age, name)) => Site { header: :good(age), lines: [:find(name, :flush)] })
+  sites = finds.map(((age, name)) => Site { header: :good(age), lines: [:find(name, :spaced)] })
   Archive {
     renamings: [(:aus, :cus), (:cus, :bus)],
     files: [File { before_any_header: none, sites, line_end: :unix }],
@@ -86,7 +91,7 @@ pub fn with_everything(renamings: [(Genus, Genus)], line_ends: [LineEnd]) -> Arc
 
   sites.push(sites[0])
   files =
-    line_ends.map(line_end => File { before_any_header: :find(:plain, :flush), sites, line_end })
+    line_ends.map(line_end => File { before_any_header: :find(:plain, :spaced), sites, line_end })
   Archive { renamings, files }
 }
 

@@ -54,8 +54,24 @@ type Heading = missing | unusable(line: Int) | site(Frozen<Site>)
 const line_ends: List<Text> = ["\r\n", "\r", "\u{b}", "\u{2028}", "\u{2029}"]
 
 pub fn parse(file: Str, text: Str, scale: Timescale, renamings: Renamings) -> Submission {
+  // From a find up to the header that dates it, only blanks and comments stand at the margin.
+  spec raw_lines = with_plain_line_ends(text).lines()
+  claim every find in result.finds {
+    any top in 0..find.line - 1 {
+      read_line(file, raw_lines[top], scale) is :header(site)
+        and site == find.site
+        and every below in top + 1..find.line { not is_at_margin(raw_lines[below]) }
+    }
+  }
+
   lines = with_plain_line_ends(text).lines().map(raw => read_line(file, raw, scale))
   place_finds(lines, renamings)
+}
+
+spec fn is_at_margin(raw: Str) -> Bool {
+  line = raw.trim_prefix("\u{feff}")
+  is_blank_or_comment = unicode.trim(line.cut('#').0).is_empty()
+  not is_blank_or_comment and line.chars.first() is some(c) and not c.is_space()
 }
 
 fn with_plain_line_ends(take text: Text) -> Text {
@@ -70,8 +86,8 @@ fn read_line(file: Str, raw: Str, scale: Timescale) -> Line {
   claim (result is :blank | :disabled_header) == stated.is_empty()
   claim if result is :name(_, found) { names.parse(stated) == found }
 
-  // A line with a bar always ends the site above it.
-  claim if stated.has('|') { result is :header(_) | :faulty_header(_) }
+  // A line that has a bar, or stands at the margin, always ends the site above it.
+  claim if stated.has('|') or is_at_margin(raw) { result is :header(_) | :faulty_header(_) }
 
   line = raw.trim_prefix("\u{feff}")  // Files that were joined have these in the middle too.
   (before_comment, comment) = line.cut('#')
