@@ -11,10 +11,6 @@
   oldest sure site's age to the end of the youngest's, would let one vaguely dated site stretch it.
 - **What becomes of a species whose renamings go round in a circle?** No genus can be chosen for it,
   so its finds are reported and left out. A species that's renamed to itself is such a circle.
-- **Should finds have to be indented?** They needn't be, so a header that has neither `site` nor a bar
-  can't always be told from a find or a comment. `Quarry` or `Danian` alone is taken for a genus, and
-  `# Pit 5: Danian` for a remark, and the finds below stay with the site above, with no message.
-  Requiring finds to be indented would catch the first two, but would refuse files that work today.
 - **Should there be a list of real genera and species?** Without one, a name is judged by its form,
   with no message. `Triceratops indet.` is taken for a higher group, and left out of that genus's
   range. `Theropoda` alone, a misspelling or `Bone fragments` is taken for a genus. A hedge that the
@@ -36,6 +32,8 @@
 5. A genus's possible range takes in every one of its finds, and all of its certain range.
 6. Each first and last appearance comes with the records that establish it.
 7. No find is lost without a message, or given the age of another site.
+8. A find is never given the age of a header when a line at the margin, other than a blank or a
+   comment, comes between them.
 
 ## Other rules
 
@@ -51,8 +49,10 @@
   even if no find uses it.
 - A line that starts with the word `site`, or has a `|` before any `#`, is a header. After a header
   that's faulty or commented out, each find is reported and left out until the next good header.
+- A line at the margin that would otherwise be read as a name is told to be indented wherever it is,
+  even below a faulty header or before any header. A byte order mark isn't an indent, and is passed over.
 - These may have been meant as headers, so they count as faulty or commented-out ones:
-  - an unreadable line that isn't indented, has a `|` or names an interval, as `Pit 5: Danian` does
+  - an indented line that's unreadable, and has a `|` or names an interval, as `Pit 5: Danian` does
   - a comment that starts with the word `site`, and has a `|` or names an interval
   - a find or a comment that has a `|` and then an age after its `#`, as in `Quarry #B | Campanian`
   - a find or a comment that isn't indented, and whose `#` is followed at once by a digit and later

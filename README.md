@@ -18,11 +18,18 @@ how each find was resolved, and `--csv` prints that table as CSV.
   interval is a subdivision of any longer one whose dates contain it.
 - **Renamings** (`-r`, optional): CSV with the columns `old_name,new_name`, each a genus and a
   species. Chains are followed to their end.
-- **Submissions**: a header for each site, and then a line for each find. `#` begins a comment.
+- **Submissions**: a header for each site, and then an indented line for each find. `#` begins a
+  comment.
 
       site Badland 4 | Campanian - Maastrichtian | any notes
         cf. Tyrannosaurus
         Manospondylus gigas  # two vertebrae
+
+**A find has to be indented,** by white space of any kind. Headers and comments may be indented or not.
+A line at the margin that isn't blank, a comment or a good header is a faulty header. It's reported and
+left out, and so is each find below it until the next good header. The rule has a limit: an indented
+line that reads as a name is a find, even `Danian`, and `# Pit 5: Danian` is a remark, whatever was
+meant. The finds below those stay with the site above.
 
 An age is an interval's name, or two joined by a dash or `to`. A find is written as one of these:
 
@@ -64,7 +71,7 @@ and so is that the command ends and doesn't crash.
 | Broad ages | Adding or removing a genus's finds from a broad interval changes no count of its subdivisions. | Reading the table of intervals, and working out a header's age from it. |
 | Renamings | If the table is accepted, every row is obeyed. A find of a species takes the name that its rows lead to, and never one that was replaced. Finds under a species's old and new names are held by the same genus and by no other, whichever files they're in. | Reading the CSV and its names, which tables are refused, and that every file is read with the same table. |
 | Circles | Every circle is listed once, with its members in order, and nothing else is listed. A species is left without a name just when its rows lead into one. | Printing the list. |
-| No find is lost or misplaced | Each line that's read as a name gives either one find or one rejection, and each faulty line gives a rejection. A find has the site of the nearest header above it, with no faulty or commented-out header between. A name in such a place is only left out for a circle. | Splitting a file into lines, and telling which are headers. The reasons for rejections, printing them, and putting several files together. |
+| No find is lost or misplaced | Each line that's read as a name gives either one find or one rejection, and each faulty line gives a rejection. A find has the site of the nearest header above it, with no faulty or commented-out header between. A name in such a place is only left out for a circle. Every find is indented, and only blanks and comments stand at the margin between it and its header. | Splitting a file into lines, which headers are good, and which comments and indented lines count as headers. The reasons for rejections, printing them, and putting several files together. |
 | Ranges | A certain range is exactly the time that lies between sure finds. A possible range is the shortest that takes in every find, and it contains the certain one. | |
 | Records | Each end of a range has records, whose ages give that end. No find that could be cited reaches further, or as far with a closer dating, and all that tie are listed. | |
 | Counts | Each genus is listed once, with just its own finds, each as often as it was given. Each count of those genera is as described above. | The order of the genera and the intervals. |

@@ -12,6 +12,7 @@ pub data Rejection { line: Int, reason: Reason }
 pub type Reason =
   | bad_header
   | hidden_header
+  | not_indented
   | unknown_age(Text)
   | ambiguous_age(Text)
   | second_age(Text)
@@ -25,6 +26,7 @@ pub fn Reason.message(self) -> Text {
   match self {
     :bad_header => "a header has to read 'site NAME | AGE'"
     :hidden_header => "left out, as what's after '#' may be part of a header"
+    :not_indented => "a find has to be indented, and a header has to read 'site NAME | AGE'"
     :unknown_age(age) => "'{age}' isn't an interval in the table, or a range of two"
     :ambiguous_age(age) => "'{age}' could be more than one range of intervals"
     :second_age(age) => "'{age}' is a second age; write a range as 'OLDER to YOUNGER'"
@@ -110,7 +112,11 @@ fn read_line(file: Str, raw: Str, scale: Timescale) -> Line {
   }
 
   if has_hidden_header { return :faulty_header(:hidden_header) }
-  if names.parse(content) is some(found) { return :name(unicode.words(content).join(" "), found) }
+  if names.parse(content) is some(found) {
+    if not is_indented { return :faulty_header(:not_indented) }
+    return :name(unicode.words(content).join(" "), found)
+  }
+
   if is_indented and not has_bar_or_age(line, scale) { return :faulty_name(content) }
   :faulty_header(:bad_name_or_header(content))
 }

@@ -134,8 +134,8 @@ test "a remark may name an age, or have a bar that no age follows" {
   expect submission.placed() == ["3 Aus A Danian"] and submission.rejections == []
 }
 
-test "a remark may be a specimen's number, even with a bar or an age if the find is indented" {
-  find = each("Aus bus #12", "  Aus bus #12 | worn", "  Aus bus #12 from the Campanian")
+test "a remark may be a specimen's number, even with a bar or an age" {
+  find = each("  Aus bus #12", "  Aus bus #12 | worn", "  Aus bus #12 from the Campanian")
   submission = submit("site A | Danian\n{find}\n  Sitenia bus")
   expect submission.placed() == ["2 Aus A Danian", "3 Sitenia A Danian"]
   expect submission.rejections == []
@@ -144,6 +144,11 @@ test "a remark may be a specimen's number, even with a bar or an age if the find
 test "a find after a word processor's line break isn't lost in the remark above" {
   expect submit("site A | Danian\n  Aus bus  # a tooth\u{2028}  Cus dus").placed()
     == ["2 Aus A Danian", "3 Cus A Danian"]
+}
+
+test "a name at the margin is told to be indented, even before any header" {
+  expect submit(each("Aus bus", "Aus bus #12", "Ous ous", "?Aus", "Theropoda indet."))
+    == Submission { rejections: [Rejection { line: 1, reason: :not_indented }] }
 }
 
 test "a find needs a header" {
