@@ -171,6 +171,47 @@ test "a bad table or a missing file stops the run before any output" with scenar
   })
 }
 
+test "ditto marks in either table stop the run, and don't swallow a row" with scenarios {
+  (file, text) = each(
+    (
+      "r.csv",
+      "old_name,new_name,author\nAus bus,Xus bus,Smith\nAus cus,Xus cus,\"\nAus dus,Xus dus,\"\n",
+    ),
+    (
+      "i.csv",
+      "name,era,start_ma,end_ma\r\nCampanian,Mesozoic,83.6,72.1\r\nMaastrichtian,\",72.1,66\r\nLancian,\",68,66\r\n",
+    ),
+  )
+  with_tool(() => {
+    write_file(file, text)
+    expect run_command("-i i.csv -r r.csv example/finds.txt") == CommandResult {
+      exit_code: 2,
+      stderr: "{file}:3: a quote isn't closed, and a row has to be on one line\n",
+    }
+  })
+}
+
+test "cells may be quoted within a line" with scenarios {
+  rows: List<Text> = [
+    "old_name,new_name,author",
+    `Aus bus,Xus bus,"Smith, 1900"`,
+    "",
+    `Aus cus,Xus cus,""""`,
+    `Aus dus,Xus dus,""""`,
+  ]
+  input = "site A | Campanian\n  Aus dus\nsite B | Danian\n  Xus dus\n"
+  with_tool(() => {
+    write_file("r.csv", rows.join("\r\n") + "\r\n")
+    expect run_command("-i i.csv -r r.csv -t ranges --csv", input: input) == CommandResult {
+      stdout: """
+        genus,certain_first,certain_last,certain_from,certain_to,possible_from,possible_to,finds,doubtful
+        Xus,Campanian,Danian,72.1,66,83.6,61.6,2,0
+
+        """,
+    }
+  })
+}
+
 test "an option that's given twice is refused, so that no table is passed over" with scenarios {
   arguments = each("-r r.csv -r more.csv", "--intervals i.csv", "-t ranges -t counts")
   with_tool(() => {
