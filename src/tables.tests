@@ -16,3 +16,74 @@ test "damaged CSV is refused at its line" {
     ..,
   }
 }
+
+const unclosed: Str = "a quote isn't closed, and a row has to be on one line"
+const broken: Str = "a cell has a line break in it, and a row has to be on one line"
+
+// What may be written in a column that isn't read, and the message that it should get, if any.
+table Note       | text: Str              | message: Str {
+  empty          | ""                     | ""
+  plain          | "Smith"                | ""
+  with_comma     | `"Smith, 1900"`        | ""
+  quoted_ditto   | `""""`                 | ""
+  ditto          | `"`                    | unclosed
+  half_quoted    | `"Smith ""Jr""`        | unclosed
+  long           | "\"see\nbelow\""       | unclosed
+  just_a_break   | "\"\r\n\""             | unclosed
+  old_mac        | "\"see\rbelow\""       | broken
+  vertical_tab   | "see\u{b}below"        | broken
+  line_separator | "\"see\u{2028}below\"" | broken
+  paragraph      | "see\u{2029}below"     | broken
+}
+
+type Position = Int where 0 <= it <= 2
+
+test "a table gives every row, or is refused at the first that isn't on one line" (
+  notes: List<Note>,
+  position: Position,
+) {
+  if not notes.is_empty() {
+    expect_every_row(notes, position, each("\n", "\r\n", "\n\n"))
+  }
+}
+
+test "no notes in three rows can lose one of them" {
+  position = each(0..3)
+  for first in Note.all {
+    for second in Note.all {
+      for third in Note.all { expect_every_row([first, second, third], position, "\n") }
+    }
+  }
+}
+
+// Writes a row for each note. The first row names the columns.
+fn expect_every_row(notes: [Note], position: Position, line_end: Str) {
+  var text = "", rows = List<Row>(), mistakes = List<TableError>()
+  for at, note in notes {
+    line = text.count("\n") + 1
+    var cells: List<Text> = if at == 0 { ["a", "b"] } else { ["a{at}", "b{at}"] }
+    if at > 0 { rows.push(Row { line, cells }) }
+    if note.message != "" { mistakes.push(TableError { line, message: note.message }) }
+    cells.insert(position, note.text)
+    text.add(cells.join(",") + line_end)
+  }
+
+  given = read_rows(text, ["a", "b"]) catch mistake {
+    expect mistakes.first() == mistake
+    return
+  }
+
+  expect mistakes == [] and given == rows
+}
+
+test "a row on two lines is refused as that, even if it's blank or has the wrong length" {
+  row = each(",\"\n\"", "\"\n\"", "1,2,\"\n3,4,\"")
+  expect read_rows("a,b\n{row}", ["a", "b"]) fails TableError { line: 2, message: unclosed }
+}
+
+test "a stray quote inside a line keeps its own message" {
+  expect read_rows("a,b\n1,5\" long\n2,6\" long\n", ["a", "b"]) fails TableError {
+    line: 2,
+    message: "an unquoted cell contains a quote",
+  }
+}
