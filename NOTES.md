@@ -34,6 +34,7 @@
 7. No find is lost without a message, or given the age of another site.
 8. A find is never given the age of a header when a line at the margin, other than a blank or a
    comment, comes between them.
+9. If a table is accepted, no row of it has been lost.
 
 ## Other rules
 
@@ -60,6 +61,8 @@
 - In a header, a `#` before the first `|` is part of the site's name.
 - A header whose first note is itself an age, as in `site A | Campanian | Maastrichtian`, is refused.
 - A submission's lines may end with LF, CR LF, CR, or a word processor's vertical tab, U+2028 or U+2029.
+- A table's lines end with LF or CR LF. Any of those others in a cell is a line break, and stops the run.
+  A row that isn't on one line is reported ahead of any other mistake in its table.
 - A site ends with its file. Sites may share a name, and each keeps its own age.
 - Intervals' names ignore case and spacing. Dates are from 0 up, with at most six decimals. An age
   with a qualifier, such as `late Campanian` or `Campanian?`, is refused unless the table lists it.

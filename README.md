@@ -25,6 +25,10 @@ how each find was resolved, and `--csv` prints that table as CSV.
         cf. Tyrannosaurus
         Manospondylus gigas  # two vertebrae
 
+In either table, **a row has to be on one line.** A cell may be quoted, as in `"Smith, 1900"`, but one
+that runs over a line break is a mistake in the table, even in a column that isn't read. So write a
+ditto mark as `""""`.
+
 **A find has to be indented,** by white space of any kind. Headers and comments may be indented or not.
 A line at the margin that isn't blank, a comment or a good header is a faulty header. It's reported and
 left out, and so is each find below it until the next good header. The rule has a limit: an indented
@@ -72,6 +76,7 @@ and so is that the command ends and doesn't crash.
 | Renamings | If the table is accepted, every row is obeyed. A find of a species takes the name that its rows lead to, and never one that was replaced. Finds under a species's old and new names are held by the same genus and by no other, whichever files they're in. | Reading the CSV and its names, which tables are refused, and that every file is read with the same table. |
 | Circles | Every circle is listed once, with its members in order, and nothing else is listed. A species is left without a name just when its rows lead into one. | Printing the list. |
 | No find is lost or misplaced | Each line that's read as a name gives either one find or one rejection, and each faulty line gives a rejection. A find has the site of the nearest header above it, with no faulty or commented-out header between. A name in such a place is only left out for a circle. Every find is indented, and only blanks and comments stand at the margin between it and its header. | Splitting a file into lines, which headers are good, and which comments and indented lines count as headers. The reasons for rejections, printing them, and putting several files together. |
+| No row of a table is lost | | That an accepted table gives every row, and that a row on several lines is refused. |
 | Ranges | A certain range is exactly the time that lies between sure finds. A possible range is the shortest that takes in every find, and it contains the certain one. | |
 | Records | Each end of a range has records, whose ages give that end. No find that could be cited reaches further, or as far with a closer dating, and all that tie are listed. | |
 | Counts | Each genus is listed once, with just its own finds, each as often as it was given. Each count of those genera is as described above. | The order of the genera and the intervals. |

@@ -1,6 +1,7 @@
 // Reads contributors' files, in which each site's header is followed by what was found there.
 import unicode
 import ./finds { Find, Site }
+import ./line_ends { with_plain_line_ends }
 import ./names { Identification, Species, Taxon }
 import ./ranges
 import ./renamings { Renamings, linked_names_end_together }
@@ -52,9 +53,6 @@ type Line =
 // The site that the next find belongs to.
 type Heading = missing | unusable(line: Int) | site(Frozen<Site>)
 
-// Besides LF. The last three come with text that's pasted from a word processor.
-const line_ends: List<Text> = ["\r\n", "\r", "\u{b}", "\u{2028}", "\u{2029}"]
-
 pub fn parse(file: Str, text: Str, scale: Timescale, renamings: Renamings) -> Submission {
   // From a find up to the header that dates it, only blanks and comments stand at the margin.
   spec raw_lines = with_plain_line_ends(text).lines()
@@ -74,11 +72,6 @@ spec fn is_at_margin(raw: Str) -> Bool {
   line = raw.trim_prefix("\u{feff}")
   is_blank_or_comment = unicode.trim(line.cut('#').0).is_empty()
   not is_blank_or_comment and line.chars.first() is some(c) and not c.is_space()
-}
-
-fn with_plain_line_ends(take text: Text) -> Text {
-  for line_end in line_ends { text = text.replace(line_end, "\n") }
-  text
 }
 
 fn read_line(file: Str, raw: Str, scale: Timescale) -> Line {

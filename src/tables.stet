@@ -1,6 +1,7 @@
 // Reads the CSV tables that are supplied with a run.
 import csv
 import unicode
+import ./line_ends { has_line_end }
 
 // A mistake that makes a whole table unusable.
 pub data TableError { line: Int, message: Text }
@@ -13,9 +14,25 @@ pub fn Row.error(self, message: Str) -> TableError { TableError { line: @line, m
 // Finds columns by name, and ignores any others. Rows whose cells are all blank are skipped, since
 // spreadsheets often export some.
 pub fn read_rows(text: Str, columns: [Text]) -> List<Row> {
+  for at, line in text.lines() {
+    cause = why_row_runs_on(line) else continue
+    fail TableError { line: at + 1, message: "{cause}, and a row has to be on one line" }
+  }
+
   parse_rows(text, columns) catch csv.ParseError(e) {
     fail TableError { line: e.line, message: "{e.kind.message()}" }
   }
+}
+
+// CSV lets a cell run over several lines, but such a cell may have swallowed the rows below it.
+// Any other mistake in the line is left for parse_rows.
+fn why_row_runs_on(line: Str) -> Text? {
+  rows = csv.rows(line, ',') catch e {
+    return if e.kind is :unclosed_quote { "a quote isn't closed" } else { none }
+  }
+
+  is_broken = rows.any(row => row.any(cell => has_line_end(cell)))
+  if is_broken { "a cell has a line break in it" } else { none }
 }
 
 fn parse_rows(text: Str, columns: [Text]) -> List<Row> {
