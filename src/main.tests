@@ -269,6 +269,19 @@ test "the table of finds shows how each line was resolved" with scenarios {
   })
 }
 
+test "CSV doesn't pass on the control characters in a site's name" with scenarios {
+  input = "site Pit\u{1b}[2J\u{0} 4 | Danian\n  Aus bus\n"
+  with_tool(() => {
+    expect run_command("-i i.csv -t finds --csv", input: input) == CommandResult {
+      stdout: """
+        source,site,age,from,to,written,genus,species,identification
+        stdin:2,Pit\u{fffd}[2J\u{fffd} 4,Danian,66,61.6,Aus bus,Aus,bus,sure
+
+        """,
+    }
+  })
+}
+
 test "the tables match a plain model" (finds: List<(model.Age, archives.Name)>) with scenarios {
   expect_as_modeled(archives.with_a_site_each(finds))
 }
