@@ -59,6 +59,8 @@ A site could lie anywhere within its age, so:
   `doubtful` those with only doubtful ones there. `range_through` is the certain ones and any others
   whose certain range reaches into it.
 
+A control character in a cell is shown as U+FFFD, in CSV as in the aligned tables.
+
 Lines that can't be used and circular renamings are reported on standard error, by file and line.
 The tables are still printed from the rest, and the exit code is 1. It's 2, with no tables, for a bad
 option, a file that can't be read or a mistake in a CSV table, and 3 if the output couldn't be written.
@@ -81,8 +83,8 @@ and so is that the command ends and doesn't crash.
 | Records | Each end of a range has records, whose ages give that end. No find that could be cited reaches further, or as far with a closer dating, and all that tie are listed. | |
 | Counts | Each genus is listed once, with just its own finds, each as often as it was given. Each count of those genera is as described above. | The order of the genera and the intervals. |
 
-Putting those results in the right cells, the options and the exit codes are only tested too. That an
-age starts before it ends is checked as it's read.
+Putting those results in the right cells, replacing control characters, the options and the exit codes
+are only tested too. That an age starts before it ends is checked as it's read.
 
 The whole command is compared with a plain model, on generated archives that have faulty headers, bad
 names, circles and several files. Each mark of doubt and each other known hedge is tried all through

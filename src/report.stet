@@ -1,5 +1,6 @@
 // Lays out the results as tables.
 import csv
+import printf
 import unicode
 import ./counts
 import ./finds { Find }
@@ -133,11 +134,25 @@ pub fn Results.text(self, sections: [Section]) -> Text {
 
 // Contributors choose the names of sites, so no cell is left for a spreadsheet to run as a formula.
 pub fn Results.csv(self, section: Section) -> Text {
-  contents = @table(section)
+  var contents = @table(section)
   var writer = csv.Writer.for_people(',', line_ending: :lf)
   writer.write_row(contents.headings())
-  for row in contents.rows { writer.write_row(row) }
+  for edit row in contents.rows {
+    for edit cell in row { make_printable(edit cell) }
+    writer.write_row(row)
+  }
+
   writer.take_text()
+}
+
+// These are invisible, and common in Hebrew and Arabic.
+const direction_marks: List<Text> = ["\u{200e}", "\u{200f}", "\u{61c}"]
+
+// Does what unicode.format_table does to a cell of an aligned table.
+fn make_printable(edit cell: Text) {
+  if not cell.chars.any(c => c.is_unsafe_to_print()) { return }
+  for mark in direction_marks { cell = cell.replace(mark, "") }
+  cell = printf.replace_control_chars(cell)
 }
 
 fn Table.headings(self) -> List<Text> { @columns.map(column => column.heading) }
