@@ -2,26 +2,7 @@
 
 ## Open questions about the spec
 
-- **Does doubt about the species make the genus doubtful?** Many workers would take
-  `Triceratops cf. horridus` as a sure *Triceratops*. The spec says that a doubtful identification
-  *never* extends a certain range, so a mark of doubt anywhere in a name makes the find doubtful.
-- **How long is a certain range?** It's taken to be the time that the genus must have lived through,
-  wherever in its stated age each site really lies. So a genus that's known from one stage has a
-  certain first and last appearance, but no certain range. The other reading, from the start of the
-  oldest sure site's age to the end of the youngest's, would let one vaguely dated site stretch it.
-- **What becomes of a species whose renamings go round in a circle?** No genus can be chosen for it,
-  so its finds are reported and left out. A species that's renamed to itself is such a circle.
-- **Should there be a list of real genera and species?** Without one, a name is judged by its form,
-  with no message. `Triceratops indet.` is taken for a higher group, and left out of that genus's
-  range. `Theropoda` alone, a misspelling or `Bone fragments` is taken for a genus. A hedge that the
-  program doesn't know, as in `Triceratops hopefully`, is taken for the epithet of a sure find.
-- **Should a remark or a note cast doubt?** None does, so `Aus bus  # ?` is a sure find, and
-  `site A | Campanian | or Maastrichtian` is dated to the Campanian alone.
-- **Should `Aus sp.` move when every named species has left *Aus*?** It doesn't, since the table
-  renames only species. So a genus that's no longer used can still get a row and be counted.
-- **Is a file that's named twice a mistake?** It's read twice. That doubles its finds and its records,
-  but changes no range and no count of genera.
-- **The spec gives no formats.** Those in README.md are this program's own.
+None.
 
 ## Rules that must always hold
 
@@ -38,6 +19,19 @@
 
 ## Other rules
 
+- A mark of doubt anywhere in a name makes the find doubtful, so `Triceratops cf. horridus` isn't a sure
+  *Triceratops*.
+- The certain range is the time that a genus must have lived through, wherever in its age each site
+  lies. So a genus that's known from one stage has certain appearances, but no certain range.
+- The finds of a species whose renamings go round in a circle are reported and left out. A species
+  that's renamed to itself is such a circle.
+- No list of real names is built in, so a name is judged by its form. `Theropoda` alone, a misspelling
+  or `Bone fragments` gives a genus, and an unknown hedge, as in `Aus hopefully`, a sure species.
+- `Aus sp.` stays in *Aus*, even when every named species has been moved out of it.
+- Remarks and notes never cast doubt or change an age.
+- A file that's named twice is read twice. That doubles its finds and its records, but changes no range
+  and no count of genera.
+- The formats are those in README.md.
 - A name that isn't understood in full is refused, since the rest might be a hedge. That includes
   authors, subspecies, `T. rex`, letters outside A to Z, and `Aus sp. bus` with no mark of doubt.
 - So is a name with a common hedge that isn't one of README.md's marks, as in `Aus uncertain` or

@@ -47,6 +47,10 @@ An age is an interval's name, or two joined by a dash or `to`. A find is written
 Only those marks make a find doubtful. Other common hedges, such as `probably`, get the name refused.
 Any name that's followed by `indet.` is taken for a higher group, so write `Aus sp.` for a genus.
 
+**Remarks and notes never cast doubt or change an age.** `Aus bus  # ?` is a sure find, and
+`site A | Campanian | or Maastrichtian` is dated to the Campanian alone, with no message. Put the doubt
+in the name, as in `Aus bus?`, and the whole range in the age, as in `Campanian to Maastrichtian`.
+
 ## What it writes
 
 A site could lie anywhere within its age, so:
@@ -88,5 +92,7 @@ are only tested too. That an age starts before it ends is checked as it's read.
 
 The whole command is compared with a plain model, on generated archives that have faulty headers, bad
 names, circles and several files. Each mark of doubt and each other known hedge is tried all through
-18 forms of name, and headers are tried with every one or two of a list of slips. The command is also
-run on a million finds, which takes about 3 seconds and 600 MB.
+18 forms of name, and headers are tried with every one or two of a list of slips. Tables are generated
+with stray quotes and line breaks in any row and column, and CSV cells are compared with the aligned
+tables' on generated text. The command is also run on a million finds, which takes about 3 seconds and
+600 MB.

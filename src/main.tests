@@ -37,6 +37,14 @@ test "standard input is read if there's no file, or for a dash" with scenarios {
   })
 }
 
+test "a file that's named twice is read twice" with scenarios {
+  with_tool(() => {
+    write_file("s", "site A | Danian\n  Aus bus\n")
+    result = run_command("-i i.csv -t ranges --csv s s")
+    expect result.exit_code == 0 and result.stdout.lines()[1] == "Aus,Danian,Danian,,,66,61.6,2,0"
+  })
+}
+
 test "a site doesn't carry over into the next file" with scenarios {
   with_tool(() => {
     write_file("more", "  Aus bus\n")

@@ -128,6 +128,12 @@ test "an indented name that can't be used loses only its own line" {
   expect submission.rejections == [Rejection { line: 2, reason }]
 }
 
+test "remarks and notes cast no doubt, and change no age" {
+  submission = submit("site A | Campanian | or Maastrichtian\n# Pit 5: Danian\n  Aus bus  # ?")
+  expect submission.placed() == ["3 Aus A Campanian"] and submission.rejections == []
+  expect not submission.finds[0].is_doubtful
+}
+
 test "a remark may name an age, or have a bar that no age follows" {
   remark = each("# Campanian", "# Campanian | reworked", "# tooth | not Campanian", "#|")
   submission = submit("site A | Danian\n{remark}\n  Aus bus {remark}")
