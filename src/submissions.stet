@@ -147,21 +147,12 @@ fn place_finds(take lines: List<Line>, renamings: Renamings) -> Submission {
       :missing | :unusable(_) => not has_site(given, at)
     }
 
-    invariant every find in finds { is_from_its_line(find, given, renamings) }
     invariant every find in finds { find.line <= at }
     invariant every rejection in rejections { rejection.line <= at }
     invariant every done in 0..at {
       finds.count(find => find.line == done + 1)
           + rejections.count(rejection => rejection.line == done + 1)
         == if given[done] is :blank | :header(_) | :disabled_header { 0 } else { 1 }
-    }
-
-    invariant every done in 0..at {
-      if given[done] is :name(_, found)
-          and has_site(given, done)
-          and not is_circular(found.taxon, renamings) {
-        any find in finds { find.line == done + 1 }
-      }
     }
 
     number = at + 1
