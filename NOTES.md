@@ -8,14 +8,18 @@ None.
 
 1. A doubtful identification never extends a certain range.
 2. A site dated only to a broad interval is never assigned to one of its subdivisions.
-3. A renamed species counts under one genus, which is that of its latest name.
-4. Every circular renaming is reported.
+3. Whichever kinds of row apply, a species counts under one genus, which is that of its latest name,
+   and never a sunk one.
+4. Every circular renaming is reported, whichever kinds of row it's made of.
 5. A genus's possible range takes in every one of its finds, and all of its certain range.
 6. Each first and last appearance comes with the records that establish it.
-7. No find is lost without a message, or given the age of another site.
+7. No find is lost without a message, or given the age of another site. One that `--within` passes over
+   isn't lost.
 8. A find is never given the age of a header when a line at the margin, other than a blank or a
    comment, comes between them.
 9. If a table is accepted, no row of it has been lost.
+10. With `--taxa`, only listed genera are ever counted.
+11. `--within` keeps all of a genus's finds or none, so it never changes a range or its records.
 
 ## Other rules
 
@@ -23,11 +27,11 @@ None.
   *Triceratops*.
 - The certain range is the time that a genus must have lived through, wherever in its age each site
   lies. So a genus that's known from one stage has certain appearances, but no certain range.
-- The finds of a species whose renamings go round in a circle are reported and left out. A species
-  that's renamed to itself is such a circle.
-- No list of real names is built in, so a name is judged by its form. `Theropoda` alone, a misspelling
-  or `Bone fragments` gives a genus, and an unknown hedge, as in `Aus hopefully`, a sure species.
-- `Aus sp.` stays in *Aus*, even when every named species has been moved out of it.
+- A find whose own chain of renamings never ends is reported and left out. A species or a genus that's
+  renamed to itself is a circle.
+- Without `--taxa`, a name is judged by its form. `Theropoda` alone, a misspelling or `Bone fragments`
+  gives a genus. Even with it, an unknown hedge, as in `Aus hopefully`, gives a sure species.
+- `Aus sp.` stays in *Aus* unless that genus is sunk, even when every named species has been moved out.
 - Remarks and notes never cast doubt or change an age.
 - A file that's named twice is read twice. That doubles its finds and its records, but changes no range
   and no count of genera.
@@ -36,12 +40,25 @@ None.
   authors, subspecies, `T. rex`, letters outside A to Z, and `Aus sp. bus` with no mark of doubt.
 - So is a name with a common hedge that isn't one of README.md's marks, as in `Aus uncertain` or
   `Aus (Probably) bus`, or with any hedge joined on by a hyphen, as in `Aus cf-bus` or `Aus bus-like`.
-- A bare name is a genus unless it ends in -idae, -inae or -aceae.
+- Without `--taxa`, a bare name is a genus unless it ends in -idae, -inae or -aceae. A name with one of
+  those endings can never be on either side of a renaming.
 - Renamings match the genus and the epithet exactly, ignoring a find's subgenus. They move doubtful
   finds too.
-- A species with two different new names is a mistake in the table, and stops the run.
-- A species whose renamings lead into a circle is left out, like those in it. A circle is reported
-  even if no find uses it.
+- A species or a genus with two different new names is a mistake in the table, and stops the run. A row
+  may be repeated.
+- A name whose renamings lead into a circle is left out, like those in it. A circle is reported even if
+  no find uses it.
+- Circles of genera are reported ahead of circles of species. A circle of species is reported at a
+  species's own row. Where genus rows take it through more than ten names in a row, the message gives the
+  first ten and then `...`.
+- With `--taxa`, a genus's row also moves a name that's listed as a group, and may move a genus into a
+  group. Its species are then groups with epithets, and are left out.
+- A word that's taken for a hedge in a find, such as `Probably` or `Cf`, is a bad name in the table of
+  taxa and in a genus's row.
+- In the table of taxa, a mistake within a row or a repeated name is reported first, then a bad parent,
+  and then a group that's its own ancestor.
+- A find is only looked up if it has a site and its renamings end, so it gets just one message.
+- `--within` matches its NAME exactly, and doesn't rename it.
 - A line that starts with the word `site`, or has a `|` before any `#`, is a header. After a header
   that's faulty or commented out, each find is reported and left out until the next good header.
 - A line at the margin that would otherwise be read as a name is told to be indented wherever it is,
