@@ -56,7 +56,7 @@ data Inputs {
 
 fn Inputs.read_renamings(edit self, file: cli.File) {
   @renamings = read_table(file, text => Renamings.parse(text))
-  for circle in @renamings.circles {
+  for circle in @renamings.circles() {
     message = "circular renaming: {circle.description()}"
     @problems.push(Problem { file: file.text(), line: circle.line, message })
   }

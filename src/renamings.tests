@@ -7,7 +7,7 @@ fn Renamings.latest(self, name: Str) -> Text? {
 test "a chain is followed to its end, in whatever order its rows come" {
   renamings = with_rows(each("Aus aa,Bus aa\nBus aa,Cus cc", "Bus aa,Cus cc\nAus aa,Bus aa"))
   expect renamings.latest(each("Aus aa", "Bus aa", "Cus cc")) == "Cus cc"
-  expect renamings.circles == []
+  expect renamings.circles() == []
 }
 
 test "renaming one species leaves the rest of its genus alone" {
@@ -20,7 +20,7 @@ test "a species may go back to its genus under another epithet" {
 
 test "a circle is listed once, without the names that only lead into it" {
   renamings = with_rows("Aus aa,Bus aa\nBus aa,Cus aa\nCus aa,Bus aa\nDus aa,Dus aa")
-  expect renamings.circles.map(circle => "{circle.line}: {circle.description()}")
+  expect renamings.circles().map(circle => "{circle.line}: {circle.description()}")
     == ["3: Bus aa -> Cus aa -> Bus aa", "5: Dus aa -> Dus aa"]
   expect renamings.latest(each("Aus aa", "Bus aa", "Cus aa", "Dus aa")) is none
 }
@@ -59,7 +59,7 @@ test "every table of four species agrees with following it a step at a time" {
     }
 
     expect renamings.latest(name) == if next[at] == 4 { all[at] } else { none }
-    expect renamings.circles.count(circle => circle.members.any(member => member.name() == name))
+    expect renamings.circles().count(circle => circle.names.has(name))
       == if comes_back { 1 } else { 0 }
   }
 }

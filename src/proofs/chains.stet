@@ -1,30 +1,35 @@
 // Lemmas about following renamings a row at a time.
-part of renamings
+part of chains
 
-spec fn is_reached(from: Species, end: End, steps: Map<Species, Step>, circles: [Circle]) -> Bool {
+spec fn is_reached<N: Key + Copy>(
+  from: N,
+  end: End<N>,
+  steps: Map<N, Step<N>>,
+  circles: [Circle<N>],
+) -> Bool {
   match end {
     :named(latest) => leads_to(steps, from, latest)
     :circular => leads_into(steps, from, circles)
   }
 }
 
-proof fn leads_in(steps: Map<Species, Step>, from: Species, times: Times) {
+proof fn leads_in<N: Key + Copy>(steps: Map<N, Step<N>>, from: N, times: Times) {
   require times.count >= 0
   claim leads_to(steps, from, renamed(steps, from, times.count))
 }
 
-proof fn leads_to_itself(steps: Map<Species, Step>, species: Species) {
-  claim leads_to(steps, species, species)
+proof fn leads_to_itself<N: Key + Copy>(steps: Map<N, Step<N>>, name: N) {
+  claim leads_to(steps, name, name)
 }
 
-proof fn renamings_add_up(steps: Map<Species, Step>, from: Species, a: Int, b: Int) {
+proof fn renamings_add_up<N: Key + Copy>(steps: Map<N, Step<N>>, from: N, a: Int, b: Int) {
   require a >= 0, b >= 0
   claim renamed(steps, renamed(steps, from, a), b) == renamed(steps, from, a + b)
 
   if b > 0 { renamings_add_up(steps, from, a, b - 1) }
 }
 
-proof fn leads_through(steps: Map<Species, Step>, from: Species, via: Species, to: Species) {
+proof fn leads_through<N: Key + Copy>(steps: Map<N, Step<N>>, from: N, via: N, to: N) {
   require leads_to(steps, from, via), leads_to(steps, via, to)
   claim leads_to(steps, from, to)
   prove every a: Times {
@@ -41,7 +46,7 @@ proof fn leads_through(steps: Map<Species, Step>, from: Species, via: Species, t
   }
 }
 
-proof fn leads_on(steps: Map<Species, Step>, from: Species, via: Species) {
+proof fn leads_on<N: Key + Copy>(steps: Map<N, Step<N>>, from: N, via: N) {
   require leads_to(steps, from, via), steps.has(via)
   claim leads_to(steps, from, steps[via].to)
 
@@ -49,12 +54,12 @@ proof fn leads_on(steps: Map<Species, Step>, from: Species, via: Species) {
   leads_through(steps, from, via, steps[via].to)
 }
 
-proof fn reached_from_earlier(
-  from: Species,
-  via: Species,
-  end: End,
-  steps: Map<Species, Step>,
-  circles: [Circle],
+proof fn reached_from_earlier<N: Key + Copy>(
+  from: N,
+  via: N,
+  end: End<N>,
+  steps: Map<N, Step<N>>,
+  circles: [Circle<N>],
 ) {
   require leads_to(steps, from, via), is_reached(via, end, steps, circles)
   claim is_reached(from, end, steps, circles)
@@ -71,39 +76,39 @@ proof fn reached_from_earlier(
   }
 }
 
-proof fn stays_on_path(circle: Circle, steps: Map<Species, Step>, path: Set<Species>) {
+proof fn stays_on_path<N: Key + Copy>(circle: Circle<N>, steps: Map<N, Step<N>>, path: Set<N>) {
   require is_circle(circle, steps), path.has(circle.members[0])
   require every from in path { steps.has(from) and path.has(steps[from].to) }
   claim every i in 0..circle.members.size { path.has(circle.members[i]) }
 }
 
-proof fn comes_back_after(steps: Map<Species, Step>, species: Species, times: Int) {
-  require steps.has(species), leads_to(steps, steps[species].to, species)
+proof fn comes_back_after<N: Key + Copy>(steps: Map<N, Step<N>>, name: N, times: Int) {
+  require steps.has(name), leads_to(steps, steps[name].to, name)
 
-  spec later = renamed(steps, species, times)
-  claim steps.has(later) and leads_to(steps, steps[later].to, species)
+  spec later = renamed(steps, name, times)
+  claim steps.has(later) and leads_to(steps, steps[later].to, name)
 
   if times <= 0 { return }
-  comes_back_after(steps, species, times - 1)
-  if later != species { leads_from_next(steps, later, species) }
+  comes_back_after(steps, name, times - 1)
+  if later != name { leads_from_next(steps, later, name) }
 }
 
-// If a species comes back to itself, so does any name that it leads to.
-proof fn comes_back(steps: Map<Species, Step>, species: Species, later: Species) {
-  require steps.has(species), leads_to(steps, steps[species].to, species)
-  require leads_to(steps, species, later)
-  claim steps.has(later) and leads_to(steps, later, species)
+// If a name comes back to itself, so does any name that it leads to.
+proof fn comes_back<N: Key + Copy>(steps: Map<N, Step<N>>, name: N, later: N) {
+  require steps.has(name), leads_to(steps, steps[name].to, name)
+  require leads_to(steps, name, later)
+  claim steps.has(later) and leads_to(steps, later, name)
 
   prove every times: Times {
-    if renamed(steps, species, times.count) == later {
-      steps.has(later) and leads_to(steps, steps[later].to, species)
+    if renamed(steps, name, times.count) == later {
+      steps.has(later) and leads_to(steps, steps[later].to, name)
     }
   } by {
-    comes_back_after(steps, species, times.count)
+    comes_back_after(steps, name, times.count)
   }
 }
 
-proof fn leads_from_next(steps: Map<Species, Step>, from: Species, to: Species) {
+proof fn leads_from_next<N: Key + Copy>(steps: Map<N, Step<N>>, from: N, to: N) {
   require leads_to(steps, from, to), from != to
   claim steps.has(from) and leads_to(steps, steps[from].to, to)
 
@@ -117,16 +122,16 @@ proof fn leads_from_next(steps: Map<Species, Step>, from: Species, to: Species) 
   }
 }
 
-proof fn stays_in_circle(circle: Circle, steps: Map<Species, Step>, species: Species) {
-  require is_circle(circle, steps), leads_to(steps, circle.members[0], species)
-  claim circle.members.has(species)
+proof fn stays_in_circle<N: Key + Copy>(circle: Circle<N>, steps: Map<N, Step<N>>, name: N) {
+  require is_circle(circle, steps), leads_to(steps, circle.members[0], name)
+  claim circle.members.has(name)
   prove every times: Times {
     circle.members.has(renamed(steps, circle.members[0], times.count))
   }
 }
 
-proof fn keeps_latest_name(renamings: Renamings, from: Species, times: Int) {
-  claim renamings.latest_name(renamed(renamings.steps, from, times)) == renamings.latest_name(from)
+proof fn keeps_latest_name<N: Key + Copy + Owned>(chains: Chains<N>, from: N, times: Int) {
+  claim chains.latest_name(renamed(chains.steps, from, times)) == chains.latest_name(from)
 
-  if times > 0 { keeps_latest_name(renamings, from, times - 1) }
+  if times > 0 { keeps_latest_name(chains, from, times - 1) }
 }

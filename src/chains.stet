@@ -1,0 +1,215 @@
+// Follows rows that each lead from one name to another, to where they end or go round in a circle.
+part proofs/chains
+
+// Names that are each renamed to the next, and the last to the first. `line` is the first's row.
+pub data Circle<N> { line: Int, members: List<N> }
+
+pub type Chains<N: Key + Copy + Owned> {
+  // Where each old name's chain of renamings ends, which is nowhere if it runs into a circle.
+  ends: Map<N, End<N>>,
+  pub readonly circles: List<Circle<N>>,
+  pub readonly steps: ProofOnly<Map<N, Step<N>>>,  // These are the table's rows.
+}
+  // A name ends where the one that it's renamed to does.
+  claim every from, step in @steps { @latest_name(from) == @latest_name(step.to) }
+
+  // Nothing counts under a name that has been replaced, and any other name stands.
+  claim every name: N {
+    if @latest_name(name) is some(latest) { not @steps.has(latest) }
+  }
+
+  claim every name: N { @steps.has(name) or @latest_name(name) == name }
+
+  // A name is only ever replaced by one that its own rows lead to, and has none only if they lead
+  // into a circle that's reported.
+  claim every from, _ in @steps {
+    match @latest_name(from) {
+      some(latest) => leads_to(@steps, from, latest)
+      none => leads_into(@steps, from, @circles)
+    }
+  }
+
+  // What's reported is a circle, and its members have no name to count under.
+  claim every circle in @circles { is_circle(circle, @steps) }
+  claim every circle in @circles {
+    every member in circle.members { @latest_name(member) is none }
+  }
+
+  // No circle is reported twice.
+  claim every i in 0..@circles.size {
+    every j in 0..i { not @circles[j].members.has(@circles[i].members[0]) }
+  }
+
+type End<N> = named(N) | circular
+
+pub data Step<N> { to: N, line: Int }
+
+// Returns none if the name's renamings never end.
+pub fn Chains.latest_name(self, name: N) -> N? {
+  match @ends.get(name) {
+    none => name
+    some(:named(latest)) => latest
+    some(:circular) => none
+  }
+}
+
+// Whether the table's rows lead from one name to the other, in any number of steps or in none.
+pub spec fn Chains.links(self, from: N, to: N) -> Bool { leads_to(@steps, from, to) }
+
+pub spec fn Chains.replaces(self, name: N) -> Bool { @steps.has(name) }
+
+// A name has one latest name, from whichever point in its history it's looked up.
+pub proof fn linked_names_end_together<N: Key + Copy + Owned>(chains: Chains<N>, from: N, to: N) {
+  require chains.links(from, to)
+  claim chains.latest_name(from) == chains.latest_name(to)
+
+  prove every times: Times {
+    chains.latest_name(renamed(chains.steps, from, times.count)) == chains.latest_name(from)
+  } by {
+    keeps_latest_name(chains, from, times.count)
+  }
+}
+
+// Follows each renaming once, however long the chains are.
+pub fn follow_all<N: Key + Copy + Owned>(steps: Map<N, Step<N>>) -> Chains<N> {
+  claim identical(result.steps, steps)
+
+  var ends = Map<N, End<N>>(), circles = List<Circle<N>>()
+  for start, _ in steps {
+    invariant every from, _ in steps { _rest.has(from) or ends.has(from) }
+    invariant every from, _ in ends { is_settled(from, steps, ends) }
+    invariant every from, end in ends { is_reached(from, end, steps, circles) }
+    invariant every circle in circles { is_circle(circle, steps) }
+    invariant every circle in circles {
+      every member in circle.members { ends.get(member) == :circular }
+    }
+
+    invariant every i in 0..circles.size {
+      every j in 0..i { not circles[j].members.has(circles[i].members[0]) }
+    }
+
+    var path = Set<N>(), at = start
+    while steps.has(at) and not ends.has(at) and not path.has(at) {
+      invariant at == start or path.has(start)
+      invariant every from in path {
+        steps.has(from)
+          and not ends.has(from)
+          and (path.has(steps[from].to) or steps[from].to == at)
+      }
+
+      invariant every from in path { leads_to(steps, from, at) }
+
+      proof leads_to_itself(steps, at)
+      prove every from in path { leads_to(steps, from, steps[at].to) } by {
+        leads_on(steps, from, at)
+      }
+
+      proof leads_on(steps, at, at)
+      path.add(at)
+      at = steps[at].to
+    }
+
+    came_round = path.has(at)
+    if came_round {
+      circle = circle_from(at, steps)
+      proof stays_on_path(circle, steps, path)
+      circles.push(circle)
+    }
+
+    prove every from, end in ends { is_reached(from, end, steps, circles) }
+    spec last = at
+    end: End<N> = if came_round { :circular } else { ends.get(at) else :named(at) }
+    proof leads_to_itself(steps, last)
+    prove is_reached(last, end, steps, circles)
+    prove every from in path { is_reached(from, end, steps, circles) } by {
+      reached_from_earlier(from, last, end, steps, circles)
+    }
+
+    spec before = ends
+    for name in path {
+      invariant every other: N {
+        ends.get(other)
+          == if path.has(other) and not _rest.has(other) { end } else { before.get(other) }
+      }
+
+      ends[name] = end
+    }
+  }
+
+  Chains { ends, circles, steps: proof_only(steps) }
+}
+
+// Any name whose renamings come back to it is in a circle that's reported.
+pub proof fn every_circle_is_reported<N: Key + Copy + Owned>(chains: Chains<N>, name: N) {
+  spec steps = chains.steps
+
+  require steps.has(name), leads_to(steps, steps[name].to, name)
+
+  claim chains.circles.any(circle => circle.members.has(name))
+
+  if chains.latest_name(name) is some(latest) { comes_back(steps, name, latest) }
+  prove every circle in chains.circles {
+    if leads_to(steps, name, circle.members[0]) { circle.members.has(name) }
+  } by {
+    // The circle leads back to the name, and it leads only to its own members.
+    comes_back(steps, name, circle.members[0])
+    stays_in_circle(circle, steps, name)
+  }
+}
+
+// An old name ends where its new name does, and never at another old name.
+spec fn is_settled<N: Key + Copy>(from: N, steps: Map<N, Step<N>>, ends: Map<N, End<N>>) -> Bool {
+  step = steps.get(from) else return false
+  end = ends.get(from) else return false
+  if end is :named(latest) and steps.has(latest) { return false }
+  if steps.has(step.to) { ends.get(step.to) == end } else { end == :named(step.to) }
+}
+
+// What a name has become after some renamings. It stays at one that isn't renamed.
+spec fn renamed<N: Key + Copy>(steps: Map<N, Step<N>>, name: N, times: Int) -> N {
+  if times <= 0 { return name }
+  previous = renamed(steps, name, times - 1)
+  if steps.has(previous) { steps[previous].to } else { previous }
+}
+
+spec data Times { count: Int }
+
+spec fn leads_to<N: Key + Copy>(steps: Map<N, Step<N>>, from: N, to: N) -> Bool {
+  opaque
+  any times: Times { times.count >= 0 and renamed(steps, from, times.count) == to }
+}
+
+spec fn leads_into<N: Key + Copy>(steps: Map<N, Step<N>>, from: N, circles: [Circle<N>]) -> Bool {
+  any circle in circles {
+    circle.members.size > 0 and leads_to(steps, from, circle.members[0])
+  }
+}
+
+// Its members go round just once, and it has the line of the first one's row.
+spec fn is_circle<N: Key + Copy>(circle: Circle<N>, steps: Map<N, Step<N>>) -> Bool {
+  members = circle.members
+  members.size > 0
+    and (every i, member in members {
+      steps.has(member)
+        and steps[member].to == members[if i + 1 < members.size { i + 1 } else { 0 }]
+    })
+    and (every i in 1..members.size { members[i] != members[0] })
+    and circle.line == steps[members[0]].line
+}
+
+fn circle_from<N: Key + Copy + Owned>(first: N, steps: Map<N, Step<N>>) -> Circle<N> {
+  claim is_circle(result, steps) and result.members[0] == first
+
+  var members: List<N> = [first], at = steps[first].to
+  while at != first {
+    invariant every i, member in members {
+      steps.has(member)
+        and steps[member].to == if i + 1 < members.size { members[i + 1] } else { at }
+    }
+
+    members.push(at)
+    at = steps[at].to
+  }
+
+  Circle { line: steps[first].line, members }
+}
