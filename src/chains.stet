@@ -8,7 +8,7 @@ pub type Chains<N: Key + Copy + Owned> {
   // Where each old name's chain of renamings ends, which is nowhere if it runs into a circle.
   ends: Map<N, End<N>>,
   pub readonly circles: List<Circle<N>>,
-  pub readonly steps: ProofOnly<Map<N, Step<N>>>,  // These are the table's rows.
+  pub readonly steps: Map<N, Step<N>>,  // These are the table's rows.
 }
   // A name ends where the one that it's renamed to does.
   claim every from, step in @steps { @latest_name(from) == @latest_name(step.to) }
@@ -71,8 +71,8 @@ pub proof fn linked_names_end_together<N: Key + Copy + Owned>(chains: Chains<N>,
 }
 
 // Follows each renaming once, however long the chains are.
-pub fn follow_all<N: Key + Copy + Owned>(steps: Map<N, Step<N>>) -> Chains<N> {
-  claim identical(result.steps, steps)
+pub fn follow_all<N: Key + Copy + Owned>(take steps: Map<N, Step<N>>) -> Chains<N> {
+  claim identical(result.steps, old steps)
 
   var ends = Map<N, End<N>>(), circles = List<Circle<N>>()
   for start, _ in steps {
@@ -136,7 +136,7 @@ pub fn follow_all<N: Key + Copy + Owned>(steps: Map<N, Step<N>>) -> Chains<N> {
     }
   }
 
-  Chains { ends, circles, steps: proof_only(steps) }
+  Chains { ends, circles, steps }
 }
 
 // Any name whose renamings come back to it is in a circle that's reported.
