@@ -163,6 +163,85 @@ test "a circular renaming is reported, whether or not a find uses it" with scena
   })
 }
 
+const finds_heading: Str = "source,site,age,from,to,written,genus,species,identification\n"
+
+test "a sunk genus takes its finds along, except where a species has its own row" with scenarios {
+  rows = """
+    old_name,new_name
+    Anatosaurus,Edmontosaurus
+    Claosaurus annectens,Anatosaurus annectens
+    Anatosaurus copei,Anatotitan copei
+    Edmontosaurus edmontoni,Edmontosaurus regalis
+    """
+  input = """
+    site A | Maastrichtian
+      Anatosaurus sp.
+      Claosaurus annectens
+      Anatosaurus copei
+      Anatosaurus cf. edmontoni
+      Anatosaurus indet.
+      Claosaurus
+    """
+  with_tool(() => {
+    write_file("r.csv", rows)
+    expect run_command("-i i.csv -r r.csv -t finds --csv", input: input) == CommandResult {
+      stdout: finds_heading + """
+        stdin:2,A,Maastrichtian,72.1,66,Anatosaurus sp.,Edmontosaurus,,sure
+        stdin:3,A,Maastrichtian,72.1,66,Claosaurus annectens,Edmontosaurus,annectens,sure
+        stdin:4,A,Maastrichtian,72.1,66,Anatosaurus copei,Anatotitan,copei,sure
+        stdin:5,A,Maastrichtian,72.1,66,Anatosaurus cf. edmontoni,Edmontosaurus,regalis,doubtful
+        stdin:6,A,Maastrichtian,72.1,66,Anatosaurus indet.,,,sure
+        stdin:7,A,Maastrichtian,72.1,66,Claosaurus,Claosaurus,,sure
+
+        """,
+    }
+  })
+}
+
+test "only the finds whose own chain never ends are left out" with scenarios {
+  input = "site A | Danian\n Aus bus\n Aus dus\n Cus bus\n Eus sp.\n Eus hus\n Gus ius\n Aus\n"
+  with_tool(() => {
+    write_file(
+      "r.csv",
+      "old_name,new_name\nAus,Cus\nCus bus,Aus bus\nEus,Gus\nGus,Eus\nGus hus,Xus hus",
+    )
+    expect run_command("-i i.csv -r r.csv -t finds --csv", input: input) == CommandResult {
+      exit_code: 1,
+      stdout: finds_heading + """
+        stdin:3,A,Danian,66,61.6,Aus dus,Cus,dus,sure
+        stdin:6,A,Danian,66,61.6,Eus hus,Xus,hus,sure
+        stdin:8,A,Danian,66,61.6,Aus,Cus,,sure
+
+        """,
+      stderr: """
+        r.csv:4: circular renaming: Eus -> Gus -> Eus
+        r.csv:3: circular renaming: Cus bus -> Aus bus -> Cus bus
+        stdin:2: left out, as the renamings of Aus bus go round in a circle
+        stdin:4: left out, as the renamings of Cus bus go round in a circle
+        stdin:5: left out, as the renamings of Eus go round in a circle
+        stdin:7: left out, as the renamings of Gus ius go round in a circle
+
+        """,
+    }
+  })
+}
+
+test "a circle that mixes both kinds of row is reported, though no find uses it" with scenarios {
+  input = "site A | Campanian\n Aus sp.\nsite B | Maastrichtian\n Cus dus\nsite C | Danian\n Aus?\n"
+  with_tool(() => {
+    write_file("r.csv", "old_name,new_name\nAus,Cus\nCus bus,Aus bus\n")
+    expect run_command("-i i.csv -r r.csv -t ranges --csv", input: input) == CommandResult {
+      exit_code: 1,
+      stdout: """
+        genus,certain_first,certain_last,certain_from,certain_to,possible_from,possible_to,finds,doubtful
+        Cus,Campanian,Maastrichtian,72.1,72.1,83.6,61.6,3,1
+
+        """,
+      stderr: "r.csv:3: circular renaming: Cus bus -> Aus bus -> Cus bus\n",
+    }
+  })
+}
+
 test "a bad table or a missing file stops the run before any output" with scenarios {
   with_tool(() => {
     write_file("bad.csv", "name,start_ma,end_ma\nDanian,61.6,66\n")

@@ -79,6 +79,15 @@ pub fn parse_species(written: Str) -> Species? {
   if is_genus(genus) and is_epithet(epithet) { Species { genus, epithet } } else { none }
 }
 
+// Reads just a genus, or a genus and an epithet, with no marks.
+pub fn parse_plain(written: Str) -> Taxon? {
+  if is_genus(written) and is_name(written) { return :genus(written) }
+  :species(try parse_species(written))
+}
+
+// Whether it's one capitalized word that a find could have.
+pub fn is_name(written: Str) -> Bool { is_capitalized(written) and parse(written) is not none }
+
 // A period ends a word, so that "cf.horridus" is two. A parenthesis is a word by itself, so that
 // "(cf. Cus)" and "(Cus?)" are left the same as "(Cus)".
 fn words_without_signs(written: Str) -> List<Text> {

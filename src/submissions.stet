@@ -222,7 +222,8 @@ spec fn is_from_its_line(find: Find, lines: [Line], renamings: Renamings) -> Boo
   find.written == written and find.is_doubtful == found.is_doubtful and match found.taxon {
     :species(species) =>
       find.taxon is :species(counted) and renamings.latest_name(species) == counted
-    :genus(_) | :group => find.taxon == found.taxon
+    :genus(genus) => find.taxon is :genus(counted) and renamings.latest_genus(genus) == counted
+    :group => find.taxon == found.taxon
   }
 }
 
@@ -243,7 +244,11 @@ spec fn has_site(lines: [Line], at: Int) -> Bool {
 }
 
 spec fn is_circular(taxon: Taxon, renamings: Renamings) -> Bool {
-  taxon is :species(species) and renamings.latest_name(species) is none
+  match taxon {
+    :species(species) => renamings.latest_name(species) is none
+    :genus(genus) => renamings.latest_genus(genus) is none
+    :group => false
+  }
 }
 
 fn Heading.usable_site(self) -> Frozen<Site> {
@@ -304,6 +309,10 @@ fn parse_header(file: Str, line: Str, scale: Timescale) -> Site {
 }
 
 fn counted_taxon(taxon: Taxon, renamings: Renamings) -> Taxon {
-  :species(species) = taxon else return taxon
-  :species(renamings.latest_name(species) else fail Reason.circular_name(species.name()))
+  match taxon {
+    :group => taxon
+    :genus(genus) => :genus(renamings.latest_genus(genus) else fail Reason.circular_name(genus))
+    :species(species) =>
+      :species(renamings.latest_name(species) else fail Reason.circular_name(species.name()))
+  }
 }
