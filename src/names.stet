@@ -197,7 +197,7 @@ fn is_capitalized(word: Str) -> Bool {
   word.size >= 2 and word[0] is 'A'..='Z' and word.bytes[1..].all(letter => letter is 'a'..='z')
 }
 
-fn is_genus(word: Str) -> Bool {
+pub fn is_genus(word: Str) -> Bool {
   is_capitalized(word) and not family_endings.any(ending => word.ends_with(ending))
 }
 

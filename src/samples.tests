@@ -14,3 +14,15 @@ pub const renamings_csv = """
   Manospondylus gigas,Dynamosaurus imperiosus
   Dynamosaurus imperiosus,Tyrannosaurus rex
   """
+
+pub const taxa_csv = """
+  name,rank,parent
+  Tyrannosaurus,genus,Theropoda
+  Triceratops,Genus,Ceratopsidae
+  Edmontosaurus,genus,Ornithischia
+  Ceratopsidae,family,Ornithischia
+  Ornithischia,order,Dinosauria
+  Theropoda,clade,Dinosauria
+  Dinosauria,clade,
+  Myledaphus,genus,
+  """

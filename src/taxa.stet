@@ -1,0 +1,55 @@
+// The table of genera, and of the groups that they belong to.
+import ./chains { Step }
+import ./names
+import ./tables
+
+// A group is anything above a genus.
+pub type Rank = genus | group
+
+pub type Taxa { ranks: Map<Text, Rank>, parents: Map<Text, Step<Text>> }
+
+pub fn Taxa.parse(text: Str) -> Taxa {
+  var ranks = Map<Text, Rank>(), parents = Map<Text, Step<Text>>()
+  for row in tables.read_rows(text, ["name", "rank", "parent"]) {
+    name = row.cells[0]
+    rank = parse_rank(row)
+    if ranks.has(name) { fail row.error("{name} is listed twice") }
+    ranks[name] = rank
+    if not row.cells[2].is_empty() { parents[name] = Step { to: row.cells[2], line: row.line } }
+  }
+
+  for name, parent in parents {
+    message = match ranks.get(parent.to) {
+      some(:group) => continue
+      some(:genus) => "the parent of {name} has to be a group, and {parent.to} is a genus"
+      none => "the parent of {name} has to be a group, and '{parent.to}' isn't listed"
+    }
+
+    fail tables.TableError { line: parent.line, message }
+  }
+
+  if chains.follow_all(parents).circles.first() is some(circle) {
+    fail tables.TableError { line: circle.line, message: "{circle.members[0]} is its own ancestor" }
+  }
+
+  Taxa { ranks, parents }
+}
+
+fn parse_rank(row: tables.Row) -> Rank {
+  name = row.cells[0]
+  rank = row.cells[1]
+  if not names.is_name(name) {
+    fail row.error("'{name}' isn't just a name of one capitalized word")
+  }
+
+  if rank.is_empty() { fail row.error("{name} has no rank") }
+  if not rank.equals_no_case_ascii("genus") { return :group }
+  if not names.is_genus(name) {
+    fail row.error("{name} ends like a family, so it can't be a genus")
+  }
+
+  :genus
+}
+
+// Returns none if the name isn't listed.
+pub fn Taxa.rank(self, name: Str) -> Rank? { try @ranks.get(name) }

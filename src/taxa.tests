@@ -1,0 +1,49 @@
+import ./samples
+
+fn with_rows(rows: Str) -> Taxa { Taxa.parse("name,rank,parent\n{rows}") }
+
+test "a name is matched exactly, and a parent may be listed after its children" {
+  taxa = Taxa.parse(samples.taxa_csv)
+  expect taxa.rank(each("Tyrannosaurus", "Triceratops", "Myledaphus")) == :genus
+  expect taxa.rank(each("Ceratopsidae", "Theropoda", "Dinosauria")) == :group
+  expect taxa.rank(each("Tyranosaurus", "tyrannosaurus", "THEROPODA", "")) is none
+}
+
+test "only the rank 'genus' makes a genus, in any case" {
+  expect with_rows("Aus,{each("genus", "GENUS", " Genus ")},").rank("Aus") == :genus
+  expect with_rows("Aus,{each("subgenus", "genus?", "genera", "no rank")},").rank("Aus") == :group
+}
+
+test "a name has to be one that a find could have" {
+  name = each("", "aus", "AUS", "A", "Aus bus", "Aus?", "Aus sp.", "(Aus)", "Aüs", "Probably", "Cf")
+  expect with_rows("{name},{each("genus", "clade")},") fails tables.TableError {
+    line: 2,
+    message: "'{name}' isn't just a name of one capitalized word",
+  }
+}
+
+test "each other mistake is reported at its row" {
+  (row, message) = each(
+    ("Bus, ,Ausia", "Bus has no rank"),
+    ("Aus,genus,Ausia", "Aus is listed twice"),
+    ("Aus,clade,", "Aus is listed twice"),
+    ("Busidae,genus,", "Busidae ends like a family, so it can't be a genus"),
+    ("Businae,Genus,", "Businae ends like a family, so it can't be a genus"),
+    ("Busaceae,genus,", "Busaceae ends like a family, so it can't be a genus"),
+    ("Bus,genus,ausia", "the parent of Bus has to be a group, and 'ausia' isn't listed"),
+    ("Busia,clade,Aus", "the parent of Busia has to be a group, and Aus is a genus"),
+    ("Bus,genus,Bus", "the parent of Bus has to be a group, and Bus is a genus"),
+    ("Busia,clade,Busia", "Busia is its own ancestor"),
+    ("Bus,genus,\"", "a quote isn't closed, and a row has to be on one line"),
+  )
+  expect with_rows("Aus,genus,Ausia\n{row}\nAusia,clade,") fails tables.TableError {
+    line: 3,
+    message,
+  }
+}
+
+test "the group that's reported is in the circle, and not just below it" {
+  expect with_rows(
+    "Aus,genus,Ausia\nAusia,clade,Busia\nBusia,clade,Cusia\nCusia,clade,Busia"
+  ) fails tables.TableError { line: 4, message: "Busia is its own ancestor" }
+}
