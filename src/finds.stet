@@ -18,7 +18,7 @@ pub fn Find.span(self) -> Span { @site.age.span }
 // Returns none if it was only identified to a higher group.
 pub fn Find.genus(self) -> Text? {
   match @taxon {
-    :group => none
+    :group(_) => none
     :genus(genus) => genus
     :species(species) => species.genus
   }

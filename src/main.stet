@@ -7,6 +7,7 @@ import ./renamings { Renamings }
 import ./report { Results, Section }
 import ./submissions
 import ./tables
+import ./taxa { Taxa }
 import ./timescale { Timescale }
 
 // Works out each fossil genus's certain and possible range in time. With no SUBMISSION, it reads
@@ -14,6 +15,7 @@ import ./timescale { Timescale }
 data Options {
   intervals: cli.File,                // a CSV table with the columns name, start_ma and end_ma
   renamings: cli.File?,               // a CSV table with the columns old_name and new_name
+  taxa: cli.File?,                    // a CSV table with the columns name, rank and parent
   submissions: List<cli.FileOrDash>,  // lines such as "site NAME | AGE", each followed by its finds
   section: Section?,                  // print only this table
   csv: Bool,                          // print that table as CSV
@@ -22,6 +24,7 @@ data Options {
 Options is cli.Cli {
   intervals as "-i --intervals FILE",
   renamings as "-r --renamings FILE",
+  taxa as "--taxa FILE",
   submissions as "SUBMISSION",
   section as "-t --table"
 }
@@ -50,6 +53,7 @@ fn read_table<T: Owned>(file: cli.File, parse: fn(Str) -> T fails tables.TableEr
 data Inputs {
   scale: Timescale,
   renamings: Renamings = Renamings.empty(),
+  taxa: Taxa? = none,
   finds: List<Find> = [],
   problems: List<Problem> = [],
 }
@@ -66,7 +70,7 @@ fn Inputs.read_renamings(edit self, file: cli.File) {
 fn Inputs.read_submission(edit self, file: cli.File?) {
   name = file?.text() else "stdin"
   text = io.reader_or_stdin(file?.path()).read_all().utf8_lossy()
-  submission = submissions.parse(name, text, @scale, @renamings)
+  submission = submissions.parse(name, text, @scale, @renamings, @taxa)
   for rejection in submission.rejections {
     @problems.push(Problem {
       file: name,
@@ -81,6 +85,7 @@ fn Inputs.read_submission(edit self, file: cli.File?) {
 fn read_inputs(options: Options) -> Inputs {
   var inputs = Inputs { scale: read_table(options.intervals, text => Timescale.parse(text)) }
   if options.renamings is some(file) { inputs.read_renamings(file) }
+  if options.taxa is some(file) { inputs.taxa = read_table(file, text => Taxa.parse(text)) }
   if options.submissions.is_empty() { inputs.read_submission(none) }
   for submission in options.submissions { inputs.read_submission(submission.file()) }
   inputs

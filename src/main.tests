@@ -3,6 +3,7 @@ import csv
 import server/scenarios { CommandResult, run_command, start_command, write_file }
 import ./archives { Archive }
 import ./model
+import ./samples
 
 const example_intervals: Str = embed "../example/intervals.csv"
 const example_renamings: Str = embed "../example/renamings.csv"
@@ -16,6 +17,7 @@ fn with_tool(scene: fn()) {
     files: [
       ("i.csv", example_intervals),
       ("r.csv", example_renamings),
+      ("t.csv", samples.taxa_csv),
       ("example/finds.txt", example_finds),
     ],
     scene,
@@ -242,6 +244,54 @@ test "a circle that mixes both kinds of row is reported, though no find uses it"
   })
 }
 
+test "with a table of taxa, each name is looked up after the renamings" with scenarios {
+  input = """
+    site A | Maastrichtian
+      Tyranosaurus rex
+      Theropoda
+      Triceratops indet.
+      Anatosaurus indet.
+      Theropoda tooth
+      Hadrosauridae
+      Triceratops gen. et sp. indet.
+      Ceratopsidae gen. et sp. indet.
+      Triceratops (Sterrholophus) horridus?
+    """
+  with_tool(() => {
+    write_file("r.csv", "old_name,new_name\nAnatosaurus,Edmontosaurus\n")
+    expect run_command("-i i.csv -r r.csv --taxa t.csv -t finds --csv", input: input)
+      == CommandResult {
+        exit_code: 1,
+        stdout: finds_heading + """
+          stdin:3,A,Maastrichtian,72.1,66,Theropoda,,,sure
+          stdin:4,A,Maastrichtian,72.1,66,Triceratops indet.,Triceratops,,sure
+          stdin:5,A,Maastrichtian,72.1,66,Anatosaurus indet.,Edmontosaurus,,sure
+          stdin:9,A,Maastrichtian,72.1,66,Ceratopsidae gen. et sp. indet.,,,sure
+          stdin:10,A,Maastrichtian,72.1,66,Triceratops (Sterrholophus) horridus?,Triceratops,horridus,doubtful
+
+          """,
+        stderr: """
+          stdin:2: left out, as Tyranosaurus isn't in the table of taxa
+          stdin:6: left out, as Theropoda is a group, and can't have the epithet 'tooth'
+          stdin:7: left out, as Hadrosauridae isn't in the table of taxa
+          stdin:8: left out, as 'gen. et sp. indet.' needs a group, and Triceratops is a genus
+
+          """,
+      }
+  })
+}
+
+test "a group that's its own ancestor stops the run" with scenarios {
+  with_tool(() => {
+    write_file(
+      "t.csv",
+      "name,rank,parent\nAus,genus,\nCusidae,family,Cusoidea\nCusoidea,superfamily,Cusidae\n",
+    )
+    expect run_command("-i i.csv --taxa t.csv -t counts --csv", input: "site A | Danian\n  Aus\n")
+      == CommandResult { exit_code: 2, stderr: "t.csv:3: Cusidae is its own ancestor\n" }
+  })
+}
+
 test "a bad table or a missing file stops the run before any output" with scenarios {
   with_tool(() => {
     write_file("bad.csv", "name,start_ma,end_ma\nDanian,61.6,66\n")
@@ -300,7 +350,12 @@ test "cells may be quoted within a line" with scenarios {
 }
 
 test "an option that's given twice is refused, so that no table is passed over" with scenarios {
-  arguments = each("-r r.csv -r more.csv", "--intervals i.csv", "-t ranges -t counts")
+  arguments = each(
+    "-r r.csv -r more.csv",
+    "--intervals i.csv",
+    "-t ranges -t counts",
+    "--taxa t.csv --taxa t.csv",
+  )
   with_tool(() => {
     write_file("more.csv", "old_name,new_name\nAus aa,Bus aa\n")
     refused = run_command("-i i.csv {arguments} example/finds.txt")

@@ -3,13 +3,24 @@
 import unicode
 
 // How far a find was identified. A group is anything above a genus, such as a family.
-pub type Taxon = group | genus(Text) | species(Species)
+pub type Taxon = group(Text) | genus(Text) | species(Species)
+
+pub fn Taxon.genus_or_group(self) -> Str {
+  match self {
+    :group(name) | :genus(name) => name
+    :species(species) => species.genus
+  }
+}
 
 pub data Species { genus: Text, epithet: Text }
 
 pub fn Species.name(self) -> Text { "{@genus} {@epithet}" }
 
 pub data Identification { taxon: Taxon, is_doubtful: Bool }
+
+// What tells a genus from a group. If a table is to, then "Aus indet." is read as "Aus sp." is, and
+// "Ausidae bus" as a species, for the table to judge.
+pub type Judge = by_form | by_table
 
 const doubt_signs: List<Text> = ["(?)", "?", "\"", "'", "“", "”", "‘", "’"]
 
@@ -39,7 +50,7 @@ const hedging_words: List<Text> = [
 
 const family_endings: List<Text> = ["idae", "inae", "aceae"]
 
-pub fn parse(written: Str) -> Identification? {
+pub fn parse(written: Str, judge: Judge = :by_form) -> Identification? {
   // A name that has a mark of doubt anywhere is never sure. The marks are written out again here,
   // so that dropping one from a list above breaks the proof.
   claim if result is some(found) and not found.is_doubtful {
@@ -55,7 +66,7 @@ pub fn parse(written: Str) -> Identification? {
   unhedged = without_phrases(words, doubt_phrases)
   is_doubtful = doubt_signs.any(sign => written.contains(sign)) or unhedged.size < words.size
   if unhedged.any(word => holds_hedge(word)) { return none }
-  taxon = try parse_taxon(without_phrases(unhedged, neutral_phrases), is_doubtful)
+  taxon = try parse_taxon(without_phrases(unhedged, neutral_phrases), is_doubtful, judge)
   Identification { taxon, is_doubtful }
 }
 
@@ -154,18 +165,22 @@ fn holds_hedge(word: Str) -> Bool {
   without_phrases(parts, doubt_phrases).size < parts.size or parts.any(part => holds_hedge(part))
 }
 
-fn parse_taxon(words: [Text], is_doubtful: Bool) -> Taxon? {
+fn parse_taxon(words: [Text], is_doubtful: Bool, judge: Judge) -> Taxon? {
   name = try words.first()
   if not is_capitalized(name) { return none }
   rest = if starts_with_subgenus(words[1..]) { words[4..] } else { words[1..] }
 
-  if is_phrase(rest, ["indet"]) or is_phrase(rest, ["gen", "et", "sp", "indet"]) { return :group }
-  if rest.is_empty() or is_unnamed_species(rest) {
-    return if is_genus(name) { :genus(name) } else { :group }
+  if is_phrase(rest, ["gen", "et", "sp", "indet"]) { return :group(name) }
+  is_indet = is_phrase(rest, ["indet"])
+  if is_indet and judge is :by_form { return :group(name) }
+  if is_indet or rest.is_empty() or is_unnamed_species(rest) {
+    return if is_genus(name) { :genus(name) } else { :group(name) }
   }
 
+  if judge is :by_form and not is_genus(name) { return none }
+
   // Only a comparison, such as "Aus sp. cf. bus", has anything else before its epithet.
-  if not is_genus(name) or (rest.size > 1 and not is_doubtful) { return none }
+  if rest.size > 1 and not is_doubtful { return none }
   :species(Species { genus: name, epithet: try find_epithet(name, rest) })
 }
 

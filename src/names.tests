@@ -56,14 +56,14 @@ test "a find may be known only to its genus" {
 }
 
 test "a higher group isn't a genus" {
-  written = each(
-    "Theropoda indet.",
-    "Theropoda gen. et sp. indet.",
-    "Ceratopsidae",
-    "Centrosaurinae",
-    "Pinaceae sp.",
+  (name, rest) = each(
+    ("Theropoda", " indet."),
+    ("Theropoda", " gen. et sp. indet."),
+    ("Ceratopsidae", ""),
+    ("Centrosaurinae", ""),
+    ("Pinaceae", " sp."),
   )
-  expect parse(written) == Identification { taxon: :group, is_doubtful: false }
+  expect parse(name + rest) == Identification { taxon: :group(name), is_doubtful: false }
 }
 
 test "an epithet may have a hyphen, or begin like a mark" {
@@ -169,7 +169,7 @@ fn Form.taxon(self) -> Taxon {
   match @rank {
     :species => aus_bus()
     :genus => :genus("Aus")
-    :group => :group
+    :group => :group(if self is :family { "Ceratopsidae" } else { "Theropoda" })
   }
 }
 
@@ -199,6 +199,18 @@ test "any one mark makes any form of name doubtful, and leaves its taxon alone" 
         written = form.written([(place, mark)])
         expect (written, parse(written))
           == (written, Identification { taxon: form.taxon(), is_doubtful: true })
+      }
+    }
+  }
+}
+
+test "for a table of taxa, 'indet.' is read as 'sp.' is, and every other form as before" {
+  for form in Form.all {
+    for place in 0..form.places() {
+      for mark in marks + [""] {
+        written = form.written([(place, mark)])
+        same = if form is :group { written.replace("indet.", "sp.") } else { written }
+        expect (written, parse(written, :by_table)) == (written, parse(same))
       }
     }
   }

@@ -43,6 +43,6 @@ test "a tie goes to the closer dating, and equal records are all listed" {
 test "genera are alphabetical, and higher groups are left out" {
   aus = sure(2, 1)
   bus = Find { ..aus, taxon: :genus("Bus") }
-  expect by_genus([bus, Find { ..aus, taxon: :group }, aus, bus])
+  expect by_genus([bus, Find { ..aus, taxon: :group("Aus") }, aus, bus])
     == [Genus { name: "Aus", finds: [aus] }, Genus { name: "Bus", finds: [bus, bus] }]
 }

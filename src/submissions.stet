@@ -2,9 +2,10 @@
 import unicode
 import ./finds { Find, Site }
 import ./line_ends { with_plain_line_ends }
-import ./names { Identification, Species, Taxon }
+import ./names { Identification, Judge, Species, Taxon }
 import ./ranges
 import ./renamings { Renamings, linked_names_end_together }
+import ./taxa { Rank, Taxa }
 import ./timescale { Timescale }
 
 // A line that was left out, and why.
@@ -22,6 +23,9 @@ pub type Reason =
   | no_header
   | below_bad_header(line: Int)
   | circular_name(Text)
+  | unlisted(Text)
+  | group_with_epithet(Species)
+  | genus_as_group(Text)
 
 pub fn Reason.message(self) -> Text {
   match self {
@@ -36,6 +40,11 @@ pub fn Reason.message(self) -> Text {
     :no_header => "left out, as it comes before any site's header"
     :below_bad_header(line) => "left out, as its site is unknown until line {line} is mended"
     :circular_name(name) => "left out, as the renamings of {name} go round in a circle"
+    :unlisted(name) => "left out, as {name} isn't in the table of taxa"
+    :group_with_epithet(species) =>
+      "left out, as {species.genus} is a group, and can't have the epithet '{species.epithet}'"
+    :genus_as_group(name) =>
+      "left out, as 'gen. et sp. indet.' needs a group, and {name} is a genus"
   }
 }
 
@@ -53,19 +62,30 @@ type Line =
 // The site that the next find belongs to.
 type Heading = missing | unusable(line: Int) | site(Frozen<Site>)
 
-pub fn parse(file: Str, text: Str, scale: Timescale, renamings: Renamings) -> Submission {
+pub fn parse(
+  file: Str,
+  text: Str,
+  scale: Timescale,
+  renamings: Renamings,
+  taxa: Taxa?,
+) -> Submission {
   // From a find up to the header that dates it, only blanks and comments stand at the margin.
   spec raw_lines = with_plain_line_ends(text).lines()
   claim every find in result.finds {
     any top in 0..find.line - 1 {
-      read_line(file, raw_lines[top], scale) is :header(site)
+      read_line(file, raw_lines[top], scale, judge_for(taxa)) is :header(site)
         and site == find.site
         and every below in top + 1..find.line { not is_at_margin(raw_lines[below]) }
     }
   }
 
-  lines = with_plain_line_ends(text).lines().map(raw => read_line(file, raw, scale))
-  place_finds(lines, renamings)
+  lines =
+    with_plain_line_ends(text).lines().map(raw => read_line(file, raw, scale, judge_for(taxa)))
+  place_finds(lines, renamings, taxa)
+}
+
+fn judge_for(taxa: Taxa?) -> Judge {
+  if taxa is none { :by_form } else { :by_table }
 }
 
 spec fn is_at_margin(raw: Str) -> Bool {
@@ -74,12 +94,12 @@ spec fn is_at_margin(raw: Str) -> Bool {
   not is_blank_or_comment and line.chars.first() is some(c) and not c.is_space()
 }
 
-fn read_line(file: Str, raw: Str, scale: Timescale) -> Line {
+fn read_line(file: Str, raw: Str, scale: Timescale, judge: Judge) -> Line {
   spec stated = unicode.trim(raw.trim_prefix("\u{feff}").cut('#').0)
 
   // Only an empty line or a comment is passed over, and a name is all that's before the comment.
   claim (result is :blank | :disabled_header) == stated.is_empty()
-  claim if result is :name(_, found) { names.parse(stated) == found }
+  claim if result is :name(_, found) { names.parse(stated, judge) == found }
 
   // A line that has a bar, or stands at the margin, always ends the site above it.
   claim if stated.has('|') or is_at_margin(raw) { result is :header(_) | :faulty_header(_) }
@@ -105,7 +125,7 @@ fn read_line(file: Str, raw: Str, scale: Timescale) -> Line {
   }
 
   if has_hidden_header { return :faulty_header(:hidden_header) }
-  if names.parse(content) is some(found) {
+  if names.parse(content, judge) is some(found) {
     if not is_indented { return :faulty_header(:not_indented) }
     return :name(unicode.words(content).join(" "), found)
   }
@@ -115,9 +135,9 @@ fn read_line(file: Str, raw: Str, scale: Timescale) -> Line {
 }
 
 // Gives each name its site and its latest genus, or says why it's left out.
-fn place_finds(take lines: List<Line>, renamings: Renamings) -> Submission {
+fn place_finds(take lines: List<Line>, renamings: Renamings, taxa: Taxa?) -> Submission {
   // A find is what its own line says, at the site whose header is above it.
-  claim every find in result.finds { is_from_its_line(find, lines, renamings) }
+  claim every find in result.finds { is_from_its_line(find, lines, renamings, taxa) }
   claim every find in result.finds { is_under(lines, find.line - 1, find.site) }
 
   // No find counts under a name that has been replaced.
@@ -132,9 +152,10 @@ fn place_finds(take lines: List<Line>, renamings: Renamings) -> Submission {
       == if line is :blank | :header(_) | :disabled_header { 0 } else { 1 }
   }
 
-  // A name under a good header is only left out if its renamings never end.
+  // A name under a good header is only left out if its renamings never end, or the taxa rule it
+  // out.
   claim every at, line in lines {
-    if line is :name(_, found) and has_site(lines, at) and not is_circular(found.taxon, renamings) {
+    if line is :name(_, found) and has_site(lines, at) and can_count(found.taxon, renamings, taxa) {
       any find in result.finds { find.line == at + 1 }
     }
   }
@@ -170,7 +191,7 @@ fn place_finds(take lines: List<Line>, renamings: Renamings) -> Submission {
         site: heading.usable_site(),
         line: number,
         written,
-        taxon: counted_taxon(found.taxon, renamings),
+        taxon: counted_taxon(found.taxon, renamings, taxa),
         is_doubtful: found.is_doubtful,
       }) catch reason {
         rejections.push(Rejection { line: number, reason })
@@ -185,14 +206,15 @@ fn place_finds(take lines: List<Line>, renamings: Renamings) -> Submission {
 // names for it.
 pub proof fn a_renamed_species_counts_under_one_genus(
   renamings: Renamings,
+  taxa: Taxa?,
   lines: [Line],
   find: Find,
   other_lines: [Line],
   other: Find,
   archive: [Find],
 ) {
-  require place_finds(lines, renamings).finds.has(find), archive.has(find)
-  require place_finds(other_lines, renamings).finds.has(other), archive.has(other)
+  require place_finds(lines, renamings, taxa).finds.has(find), archive.has(find)
+  require place_finds(other_lines, renamings, taxa).finds.has(other), archive.has(other)
   require written_species(find, lines) is some(from)
     and written_species(other, other_lines) is some(to)
     and renamings.links(from, to)
@@ -217,13 +239,15 @@ spec fn written_species(find: Find, lines: [Line]) -> Species? {
   }
 }
 
-spec fn is_from_its_line(find: Find, lines: [Line], renamings: Renamings) -> Bool {
+spec fn is_from_its_line(find: Find, lines: [Line], renamings: Renamings, taxa: Taxa?) -> Bool {
   some(:name(written, found)) = lines.get(find.line - 1) else return false
   find.written == written and find.is_doubtful == found.is_doubtful and match found.taxon {
     :species(species) =>
       find.taxon is :species(counted) and renamings.latest_name(species) == counted
-    :genus(genus) => find.taxon is :genus(counted) and renamings.latest_genus(genus) == counted
-    :group => find.taxon == found.taxon
+    :genus(genus) => renamings.latest_genus(genus) is some(latest)
+      and find.taxon
+        == if is_listed_as(:group, latest, taxa) { :group(latest) } else { :genus(latest) }
+    :group(_) => find.taxon == found.taxon
   }
 }
 
@@ -243,11 +267,17 @@ spec fn has_site(lines: [Line], at: Int) -> Bool {
   any top, line in lines { line is :header(_) and is_unbroken(lines, top, at) }
 }
 
-spec fn is_circular(taxon: Taxon, renamings: Renamings) -> Bool {
+spec fn is_listed_as(rank: Rank, name: Text, taxa: Taxa?) -> Bool {
+  taxa is some(listed) and listed.rank(name) == rank
+}
+
+spec fn can_count(taxon: Taxon, renamings: Renamings, taxa: Taxa?) -> Bool {
   match taxon {
-    :species(species) => renamings.latest_name(species) is none
-    :genus(genus) => renamings.latest_genus(genus) is none
-    :group => false
+    :species(species) => renamings.latest_name(species) is some(latest)
+      and (taxa is none or is_listed_as(:genus, latest.genus, taxa))
+    :genus(genus) => renamings.latest_genus(genus) is some(latest)
+      and (taxa is none or is_listed_as(:genus, latest, taxa) or is_listed_as(:group, latest, taxa))
+    :group(group) => taxa is none or is_listed_as(:group, group, taxa)
   }
 }
 
@@ -308,11 +338,29 @@ fn parse_header(file: Str, line: Str, scale: Timescale) -> Site {
   Site { file, name, age }
 }
 
-fn counted_taxon(taxon: Taxon, renamings: Renamings) -> Taxon {
+fn counted_taxon(taxon: Taxon, renamings: Renamings, taxa: Taxa?) -> Taxon {
+  latest = latest_taxon(taxon, renamings)
+  if taxa is some(listed) { listed_taxon(latest, listed) } else { latest }
+}
+
+fn latest_taxon(taxon: Taxon, renamings: Renamings) -> Taxon {
   match taxon {
-    :group => taxon
+    :group(_) => taxon
     :genus(genus) => :genus(renamings.latest_genus(genus) else fail Reason.circular_name(genus))
     :species(species) =>
       :species(renamings.latest_name(species) else fail Reason.circular_name(species.name()))
+  }
+}
+
+fn listed_taxon(take taxon: Taxon, taxa: Taxa) -> Taxon {
+  name = taxon.genus_or_group()
+  match taxa.rank(name) {
+    none => fail Reason.unlisted(name)
+    some(:genus) => if taxon is :group(_) { fail Reason.genus_as_group(name) } else { taxon }
+    some(:group) => if taxon is :species(species) {
+      fail Reason.group_with_epithet(species)
+    } else {
+      :group(name)
+    }
   }
 }

@@ -1,8 +1,8 @@
 import ./samples
 
-fn submit(text: Str) -> Submission {
+fn submit(text: Str, taxa: Taxa? = none) -> Submission {
   renamings = Renamings.parse("{samples.renamings_csv}\nOus ous,Ous ous")
-  parse("in", text, Timescale.parse(samples.intervals_csv), renamings)
+  parse("in", text, Timescale.parse(samples.intervals_csv), renamings, taxa)
 }
 
 fn Submission.placed(self) -> List<Text> {
@@ -125,6 +125,25 @@ test "an indented name that can't be used loses only its own line" {
     each(("T. rex", Reason.bad_name("T. rex")), ("Ous ous", Reason.circular_name("Ous ous")))
   submission = submit("site A | Danian\n  {name}\n  Aus bus")
   expect submission.placed() == ["3 Aus A Danian"]
+  expect submission.rejections == [Rejection { line: 2, reason }]
+}
+
+test "a name that the taxa rule out loses only its own line, whatever its remark" {
+  (name, reason) = each(
+    ("Tyranosaurus rex", Reason.unlisted("Tyranosaurus")),
+    ("Danian", Reason.unlisted("Danian")),
+    ("Hadrosauridae bus", Reason.unlisted("Hadrosauridae")),
+    ("Manospondylus gen. et sp. indet.", Reason.unlisted("Manospondylus")),
+    ("Triceratops gen. et sp. indet.", Reason.genus_as_group("Triceratops")),
+    ("Theropoda bus", Reason.group_with_epithet(Species { genus: "Theropoda", epithet: "bus" })),
+    (
+      "Ceratopsidae bus",
+      Reason.group_with_epithet(Species { genus: "Ceratopsidae", epithet: "bus" }),
+    ),
+  )
+  text = "site A | Danian\n  {name}{each("", "  # Campanian | reworked")}\n  Manospondylus gigas"
+  submission = submit(text, Taxa.parse(samples.taxa_csv))
+  expect submission.placed() == ["3 Tyrannosaurus A Danian"]
   expect submission.rejections == [Rejection { line: 2, reason }]
 }
 
