@@ -81,7 +81,8 @@ None.
 - Two intervals with the same dates are the same stretch of time, and have the same counts.
 - When records tie for an appearance, the more closely dated wins, and all with its dates are listed.
 - Finds just on each side of a boundary give a certain range of no length, such as 66 to 66.
-- In CSV output, a cell that a spreadsheet would run as a formula gets a `'` in front.
+- In CSV output, a cell that a spreadsheet would run as a formula gets a `'` in front. Other signs
+  may get a whole row put in quotes, but a `?` at the start of a cell doesn't.
 - CSV and the aligned tables both show a text direction override, embedding or isolate as U+FFFD, and
   leave out the invisible marks U+200E, U+200F and U+061C.
 - An option that's given twice is refused, so several tables of renamings have to be merged first.

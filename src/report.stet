@@ -135,14 +135,31 @@ pub fn Results.text(self, sections: [Section]) -> Text {
 // Contributors choose the names of sites, so no cell is left for a spreadsheet to run as a formula.
 pub fn Results.csv(self, section: Section) -> Text {
   var contents = @table(section)
-  var writer = csv.Writer.for_people(',', line_ending: :lf)
-  writer.write_row(contents.headings())
+  var writer = new_writer(), text = ""
+  writer.append_to(edit text, (edit out) => out.write_row(contents.headings()))
   for edit row in contents.rows {
     for edit cell in row { make_printable(edit cell) }
-    writer.write_row(row)
+    if is_plain_but_for_doubt(row) {
+      text.add(plain_line(row))
+    } else {
+      writer.append_to(edit text, (edit out) => out.write_row(row))
+    }
   }
 
-  writer.take_text()
+  text
+}
+
+fn new_writer() -> csv.Writer { csv.Writer.for_people(',', line_ending: :lf) }
+
+fn plain_line(row: [Text]) -> Text { row.join(",") + "\n" }
+
+// The writer quotes a whole row if a cell starts with any punctuation, which "?Aus" doesn't need.
+fn is_plain_but_for_doubt(row: [Text]) -> Bool {
+  if not row.any(cell => cell.starts_with("?")) { return false }
+  unmarked = row.map(cell => copy cell.trim_prefix("?"))
+  var writer = new_writer()
+  writer.write_row(unmarked)
+  writer.take_text() == plain_line(unmarked)
 }
 
 // These are invisible, and common in Hebrew and Arabic.

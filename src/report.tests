@@ -33,3 +33,12 @@ test "CSV and the aligned tables agree on every control character and direction 
 test "a formula can't hide behind a mark that's left out" {
   expect csv.rows(results_with("\u{200e}=1").csv(:counts), ',')[1][0] == "'=1"
 }
+
+test "a question mark at the start of a cell is no reason for quotes" {
+  expect results_with("?Aus").csv(:finds).lines()[1] == "?Aus:1,?Aus,?Aus,2,1,?Aus,?Aus,,sure"
+}
+
+test "whatever follows a question mark is read back as one cell, and isn't a formula" {
+  (text, shown) = each(("?a,b", "?a,b"), (`?"a"`, `?"a"`), ("?a;=1", "?a;'=1"), ("?", "?"))
+  expect csv.rows(results_with(text).csv(:counts), ',')[1] == [shown, "2", "1", "1", "0", "1"]
+}
