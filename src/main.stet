@@ -7,7 +7,7 @@ import ./renamings { Renamings }
 import ./report { Results, Section }
 import ./submissions
 import ./tables
-import ./taxa { Taxa }
+import ./taxa { Group, Taxa }
 import ./timescale { Timescale }
 
 // Works out each fossil genus's certain and possible range in time. With no SUBMISSION, it reads
@@ -16,6 +16,7 @@ data Options {
   intervals: cli.File,                // a CSV table with the columns name, start_ma and end_ma
   renamings: cli.File?,               // a CSV table with the columns old_name and new_name
   taxa: cli.File?,                    // a CSV table with the columns name, rank and parent
+  within: Text?,                      // use only the finds in this group of the taxa
   submissions: List<cli.FileOrDash>,  // lines such as "site NAME | AGE", each followed by its finds
   section: Section?,                  // print only this table
   csv: Bool,                          // print that table as CSV
@@ -25,6 +26,7 @@ Options is cli.Cli {
   intervals as "-i --intervals FILE",
   renamings as "-r --renamings FILE",
   taxa as "--taxa FILE",
+  within as "--within NAME",
   submissions as "SUBMISSION",
   section as "-t --table"
 }
@@ -54,6 +56,7 @@ data Inputs {
   scale: Timescale,
   renamings: Renamings = Renamings.empty(),
   taxa: Taxa? = none,
+  group: Group? = none,
   finds: List<Find> = [],
   problems: List<Problem> = [],
 }
@@ -64,6 +67,12 @@ fn Inputs.read_renamings(edit self, file: cli.File) {
     message = "circular renaming: {circle.description()}"
     @problems.push(Problem { file: file.text(), line: circle.line, message })
   }
+}
+
+fn Inputs.choose_group(edit self, name: Str) {
+  listed = @taxa else fail cli.invalid("fossil-ranges", "--within {name} needs --taxa")
+  @group = listed.group(name)
+    else fail cli.invalid("fossil-ranges", "--within needs a listed group, and {name} isn't one")
 }
 
 // Bytes that aren't UTF-8 spoil only the name or the age that they're in.
@@ -86,8 +95,10 @@ fn read_inputs(options: Options) -> Inputs {
   var inputs = Inputs { scale: read_table(options.intervals, text => Timescale.parse(text)) }
   if options.renamings is some(file) { inputs.read_renamings(file) }
   if options.taxa is some(file) { inputs.taxa = read_table(file, text => Taxa.parse(text)) }
+  if options.within is some(name) { inputs.choose_group(name) }
   if options.submissions.is_empty() { inputs.read_submission(none) }
   for submission in options.submissions { inputs.read_submission(submission.file()) }
+  if inputs.group is some(group) { inputs.finds = group.own_finds(take inputs.finds) }
   inputs
 }
 
@@ -100,6 +111,7 @@ fn run(options: Options) -> Outcome {
   inputs = read_inputs(options) catch e {
     match e {
       Problem(problem) => problem.print()
+      cli.Error(mistake) => _ = cli.report(mistake)
       io.Error(reason) => Log.line("fossil-ranges: {reason}")
     }
 

@@ -292,6 +292,84 @@ test "a group that's its own ancestor stops the run" with scenarios {
   })
 }
 
+test "a find is within a group by its name after the renamings" with scenarios {
+  rows = """
+    old_name,new_name
+    Anatosaurus,Edmontosaurus
+    Myledaphus albus,Triceratops albus
+    Triceratops ingens,Tyrannosaurus rex
+    """
+  input = """
+    site A | Campanian
+      Myledaphus albus
+      Triceratops ingens
+      Anatosaurus sp.
+    site B | Maastrichtian
+      Triceratops horridus
+      Tyrannosaurus rex
+      Ceratopsidae
+    site C | Danian
+      Edmontosaurus?
+      Myledaphus sp.
+    """
+  arguments = "-i i.csv -r r.csv --taxa t.csv --within Ornithischia -t ranges --csv"
+  with_tool(() => {
+    write_file("r.csv", rows)
+    write_file("t.csv", "{samples.taxa_csv}\nAnatosaurus,genus,Theropoda\n")
+    expect run_command(arguments, input: input) == CommandResult {
+      stdout: """
+        genus,certain_first,certain_last,certain_from,certain_to,possible_from,possible_to,finds,doubtful
+        Edmontosaurus,Campanian,Campanian,,,83.6,61.6,2,1
+        Triceratops,Campanian,Maastrichtian,72.1,72.1,83.6,66,2,0
+
+        """,
+    }
+  })
+}
+
+test "finds outside the group are passed over, but faulty ones are still reported" with scenarios {
+  input = """
+    site A | Campanian
+      Dinosauria indet.
+      Ornithischia sp.
+      Bone fragments
+      ?Ceratopsidae
+      Tyrannosaurus rex
+      Triceratops
+      Myledaphus
+    """
+  arguments = "-i i.csv --taxa t.csv --within Ornithischia -t finds --csv"
+  with_tool(() => {
+    expect run_command(arguments, input: input) == CommandResult {
+      exit_code: 1,
+      stdout: finds_heading + """
+        stdin:3,A,Campanian,83.6,72.1,Ornithischia sp.,,,sure
+        stdin:5,A,Campanian,83.6,72.1,?Ceratopsidae,,,doubtful
+        stdin:7,A,Campanian,83.6,72.1,Triceratops,Triceratops,,sure
+
+        """,
+      stderr: "stdin:4: left out, as Bone isn't in the table of taxa\n",
+    }
+  })
+}
+
+test "--within needs a table of taxa, and a group that's listed there" with scenarios {
+  (arguments, message) = each(
+    ("--within Theropoda", "--within Theropoda needs --taxa"),
+    (
+      "--taxa t.csv --within Triceratops",
+      "--within needs a listed group, and Triceratops isn't one",
+    ),
+    ("--taxa t.csv --within theropoda", "--within needs a listed group, and theropoda isn't one"),
+  )
+  with_tool(() => {
+    refused =
+      run_command("-i i.csv {arguments} -t counts --csv", input: "site A | Danian\n  Triceratops")
+    expect refused.exit_code == 2 and refused.stdout == ""
+    expect refused.stderr == "fossil-ranges: {message} (see --help)\n"
+  })
+}
+
 test "a bad table or a missing file stops the run before any output" with scenarios {
   with_tool(() => {
     write_file("bad.csv", "name,start_ma,end_ma\nDanian,61.6,66\n")
@@ -355,6 +433,7 @@ test "an option that's given twice is refused, so that no table is passed over" 
     "--intervals i.csv",
     "-t ranges -t counts",
     "--taxa t.csv --taxa t.csv",
+    "--taxa t.csv --within Theropoda --within Dinosauria",
   )
   with_tool(() => {
     write_file("more.csv", "old_name,new_name\nAus aa,Bus aa\n")

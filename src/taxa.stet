@@ -1,5 +1,6 @@
 // The table of genera, and of the groups that they belong to.
-import ./chains { Step }
+import ./chains { Chains, Step }
+import ./finds { Find }
 import ./names
 import ./tables
 
@@ -53,3 +54,23 @@ fn parse_rank(row: tables.Row) -> Rank {
 
 // Returns none if the name isn't listed.
 pub fn Taxa.rank(self, name: Str) -> Rank? { try @ranks.get(name) }
+
+// A group and all that lies below it.
+pub type Group {
+  name: Text,
+  // These lead from each name up through its parents, but not past this one.
+  lineages: Chains<Text>,
+}
+
+// Returns none unless the name is listed as a group.
+pub fn Taxa.group(self, name: Str) -> Group? {
+  if @rank(name) != :group { return none }
+  Group { name, lineages: chains.follow_all(@parents.filter((child, _) => child != name)) }
+}
+
+fn Group.has(self, name: Text) -> Bool { @lineages.latest_name(name) == @name }
+
+pub fn Group.own_finds(self, take finds: List<Find>) -> List<Find> {
+  finds.retain(find => @has(find.taxon.genus_or_group()))
+  finds
+}

@@ -47,3 +47,38 @@ test "the group that's reported is in the circle, and not just below it" {
     "Aus,genus,Ausia\nAusia,clade,Busia\nBusia,clade,Cusia\nCusia,clade,Busia"
   ) fails tables.TableError { line: 4, message: "Busia is its own ancestor" }
 }
+
+test "only a listed group is a group" {
+  expect Taxa.parse(samples.taxa_csv).group(each("Triceratops", "theropoda", "Aves", "")) is none
+}
+
+// Each of four groups has any of them for its parent, or has none.
+test "every table of four groups agrees with going up a parent at a time" {
+  all: List<Text> = ["Ausia", "Busia", "Cusia", "Dusia"]
+  parents: List<Int> = [each(0..5), each(0..5), each(0..5), each(0..5)]
+  var rows = "", ancestors = List<List<Int>>()
+  for at, parent in parents {
+    rows.add("{all[at]},clade,{all.get(parent) else ""}\n")
+    var above = List<Int>(), next: Int = parent
+    while next < 4 and above.size < 4 {
+      above.push(next)
+      next = parents[next]
+    }
+
+    ancestors.push(above)
+  }
+
+  taxa = with_rows(rows) catch tables.TableError(e) {
+    at = e.line - 2
+    expect ancestors[at].has(at) and e.message == "{all[at]} is its own ancestor"
+    return
+  }
+
+  for top, name in all {
+    expect not ancestors[top].has(top)
+    group = taxa.group(name) else panic("it's listed")
+    for at, other in all {
+      expect group.has(other) == (at == top or ancestors[at].has(top))
+    }
+  }
+}
