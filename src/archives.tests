@@ -2,16 +2,18 @@
 // known as the files are written, without reading them back.
 import ./model { Age, Entry }
 
-// Only the species whose epithet is "bb" are ever renamed.
-pub table Name | text: Str      | genus: Str | epithet: Str | is_sure: Bool {
-  plain        | "Aus aa"       | "Aus"      | "aa"         | true
-  open         | "Aus sp."      | "Aus"      | ""           | true
-  queried      | "Aus? aa"      | "Aus"      | "aa"         | false
-  moved        | "Aus bb"       | "Aus"      | "bb"         | true
-  compared     | "Aus cf. bb"   | "Aus"      | "bb"         | false
-  halfway      | "Cus bb"       | "Cus"      | "bb"         | true
-  subgenus     | "Bus (Cus) bb" | "Bus"      | "bb"         | true
-  group        | "Ausia indet." | ""         | ""           | true
+// Only the species whose epithet is "bb" ever have rows of their own.
+pub table Name | text: Str                | genus: Str | epithet: Str | is_sure: Bool {
+  plain        | "Aus aa"                 | "Aus"      | "aa"         | true
+  open         | "Aus sp."                | "Aus"      | ""           | true
+  queried      | "Aus? aa"                | "Aus"      | "aa"         | false
+  moved        | "Aus bb"                 | "Aus"      | "bb"         | true
+  compared     | "Aus cf. bb"             | "Aus"      | "bb"         | false
+  halfway      | "Cus bb"                 | "Cus"      | "bb"         | true
+  subgenus     | "Bus (Cus) bb"           | "Bus"      | "bb"         | true
+  group        | "Ausia indet."           | "Ausia"    | ""           | true
+  indet        | "?Cus indet."            | "Cus"      | ""           | false
+  spelled_out  | "Bus gen. et sp. indet." | "Bus"      | ""           | true
 }
 
 pub type Genus = aus | bus | cus
@@ -64,8 +66,33 @@ pub data Site { header: Header, lines: Lines }
 pub data File { before_any_header: Line?, sites: List<Site>, line_end: LineEnd }
 pub type Files = List<File> where 1 <= it.size <= 3
 
-// A later row for the same species is dropped, since it would stop the run.
-pub data Archive { renamings: List<(Genus, Genus)>, files: Files }
+// These two groups are always listed, and Ausia is in Busia.
+pub table Group | text: Str {
+  ausia         | "Ausia"
+  busia         | "Busia"
+}
+
+pub data Listing { is_genus: Bool, parent: Group? }
+
+// A genus that has no listing isn't in the table.
+pub data Taxa { aus: Listing?, bus: Listing?, cus: Listing?, within: Group? }
+
+// More rows would nearly always put every name in a circle.
+pub type FewRows = List<(Genus, Genus)> where it.size <= 2
+
+// A later row for the same species or genus is dropped, since it would stop the run.
+pub data Archive {
+  renamings: List<(Genus, Genus)>,
+  sunk: FewRows = [],
+  taxa: Taxa? = none,
+  files: Files,
+}
+
+// Has each name once, at sites of several ages.
+pub fn with_each_name(renamings: [(Genus, Genus)], sunk: FewRows, taxa: Taxa?) -> Archive {
+  finds = Name.all.map(name => (Age.all[Int(name) % Age.all.size], name))
+  Archive { ..with_a_site_each(finds), renamings, sunk, taxa }
+}
 
 // An archive with no faults, in which Aus bb has moved to Cus and then to Bus.
 pub fn with_a_site_each(finds: [(Age, Name)]) -> Archive {
@@ -98,7 +125,11 @@ pub fn with_everything(renamings: [(Genus, Genus)], line_ends: [LineEnd]) -> Arc
 // The files of an archive, and what the command should make of them.
 pub data Written {
   moves: Map<Text, Text> = Map(),
+  sunk: Map<Text, Text> = Map(),
   renamings_csv: Text = "old_name,new_name\n",
+  listings: Map<Text, Listing> = Map(),  // This is empty if there's no table of taxa.
+  taxa_csv: Text = "name,rank,parent\n",
+  within: Group? = none,
   files: Map<Text, Text> = Map(),
   entries: List<Entry> = [],
   stderr: Text = "",
@@ -112,32 +143,77 @@ pub fn Archive.write(self) -> Written {
     written.renamings_csv.add("{from.text()} bb,{to.text()} bb\n")
   }
 
-  written.report_circles()
+  for (from, to) in @sunk {
+    if written.sunk.has(from.text()) { continue }
+    written.sunk[from.text()] = to.text()
+    written.renamings_csv.add("{from.text()},{to.text()}\n")
+  }
+
+  if @taxa is some(taxa) { written.add_taxa(taxa) }
+  written.report_circles("")
+  written.report_circles("bb")
   for at, file in @files { written.add_file("f{at}", file) }
   written
 }
 
-// The genus, and the next three that its species is moved to. With just three genera, a species
-// that has been moved three times is going round in a circle.
-fn Written.trail(self, genus: Str) -> List<Text> {
+fn Written.add_taxa(edit self, taxa: Taxa) {
+  for (name, listing) in [("Aus", taxa.aus), ("Bus", taxa.bus), ("Cus", taxa.cus)] {
+    if listing is some(listed) { @listings[name] = listed }
+  }
+
+  @listings["Ausia"] = Listing { is_genus: false, parent: :busia }
+  @listings["Busia"] = Listing { is_genus: false, parent: none }
+  @within = taxa.within
+  for name, listing in @listings {
+    rank = if listing.is_genus { "genus" } else { "clade" }
+    @taxa_csv.add("{name},{rank},{listing.parent?.text else ""}\n")
+  }
+}
+
+pub fn Written.options(self) -> Text {
+  if @listings.is_empty() { return "" }
+  if @within is some(group) { " --taxa t.csv --within {group.text}" } else { " --taxa t.csv" }
+}
+
+fn Written.is_within(self, name: Str, group: Group) -> Bool {
+  name == group.text or (@listings[name].parent is some(parent) and @is_within(parent.text, group))
+}
+
+fn full_name(genus: Str, epithet: Str) -> Text { "{genus} {epithet}".trim() }
+
+// The genus, and the next three that a find is moved to. With just three genera, one that has been
+// moved three times is going round in a circle.
+fn Written.trail(self, genus: Str, epithet: Str) -> List<Text> {
   var trail: List<Text> = [genus]
-  while trail.size < 4 and @moves.get(trail[trail.size - 1]) is some(next) { trail.push(next) }
+  while trail.size < 4 {
+    last = trail[trail.size - 1]
+    own = if epithet == "bb" { @moves.get(last) } else { none }
+    trail.push(own else @sunk.get(last) else break)
+  }
+
   trail
 }
 
-// A circle is given from where the earliest row that leads into it joins it.
-fn Written.report_circles(edit self) {
-  old_names = @moves.keys()
+// A circle is given from the first row of its own kind that the earliest such row leads to in it.
+fn Written.report_circles(edit self, epithet: Str) {
+  (old_names, top) = if epithet == "" {
+    (@sunk.keys(), @moves.size + 2)
+  } else {
+    (@moves.keys(), 2)
+  }
+
   var reported = List<Text>()
   for start in old_names {
-    first = @trail(start).first_where(genus => @trail(genus)[1..].has(genus)) else continue
+    first = @trail(start, epithet)
+        .first_where(genus => old_names.has(genus) and @trail(genus, epithet)[1..].has(genus))
+      else continue
     if reported.has(first) { continue }
 
-    trail = @trail(first)
+    trail = @trail(first, epithet)
     circle = trail[..(trail[1..].find(first) else panic("it comes back")) + 2]
     reported += circle
-    line = (old_names.find(first) else panic("it has a row")) + 2
-    names = circle.map(genus => "{genus} bb").join(" -> ")
+    line = (old_names.find(first) else panic("it has a row")) + top
+    names = circle.map(genus => full_name(genus, epithet)).join(" -> ")
     @report("r.csv:{line}", "circular renaming: {names}")
   }
 }
@@ -195,14 +271,21 @@ fn Written.add_line(edit self, source: Str, line: Line, place: Place) -> Text {
 }
 
 fn Written.add_find(edit self, source: Str, name: Name, place: Place) {
-  trail: List<Text> = if name.epithet == "bb" { @trail(name.genus) } else { [name.genus] }
+  is_group_by_form = name is :spelled_out or (name is :group | :indet and @listings.is_empty())
+  trail: List<Text> = if is_group_by_form { [name.genus] } else { @trail(name.genus, name.epithet) }
+  latest = trail[trail.size - 1]
+  is_genus = @listings.get(latest)?.is_genus else (not is_group_by_form)
   match place {
     :nowhere(message) => @report(source, message)
-    :at_site(_, _) if trail.size == 4 =>
-      @report(source, "left out, as the renamings of {name.genus} bb go round in a circle")
+    :at_site(_, _) if trail.size == 4 => {
+      old_name = full_name(name.genus, name.epithet)
+      @report(source, "left out, as the renamings of {old_name} go round in a circle")
+    }
+    :at_site(_, _) if @objection(name, latest) is some(why) => @report(source, "left out, as {why}")
+    :at_site(_, _) if @within is some(group) and not @is_within(latest, group) => {}
     :at_site(site, age) => @entries.push(Entry {
       age,
-      genus: trail[trail.size - 1],
+      genus: if is_genus { latest } else { "" },
       epithet: name.epithet,
       is_sure: name.is_sure,
       site,
@@ -210,4 +293,16 @@ fn Written.add_find(edit self, source: Str, name: Name, place: Place) {
       source,
     })
   }
+}
+
+// What the table of taxa has against a find, if anything.
+fn Written.objection(self, name: Name, latest: Str) -> Text? {
+  if @listings.is_empty() { return none }
+  listing = @listings.get(latest) else return "{latest} isn't in the table of taxa"
+  if listing.is_genus and name is :spelled_out {
+    return "'gen. et sp. indet.' needs a group, and {latest} is a genus"
+  }
+
+  if listing.is_genus or name.epithet == "" { return none }
+  "{latest} is a group, and can't have the epithet '{name.epithet}'"
 }

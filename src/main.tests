@@ -519,8 +519,17 @@ test "an archive with every kind of line matches the model" with scenarios {
   expect_as_modeled(archives.with_everything(each(chain, two_circles), line_ends))
 }
 
+test "each form of name matches the model, with any sunk genera, taxa and group" (
+  renamings: archives.FewRows,
+  sunk: archives.FewRows,
+  taxa: archives.Taxa,
+) with scenarios {
+  expect_as_modeled(archives.with_each_name(renamings, sunk, taxa))
+}
+
 fn expect_as_modeled(archive: Archive) {
   written = archive.write()
+  arguments = "-i i.csv -r r.csv{written.options()} {written.files.keys().join(" ")}"
   expected = [
     ("ranges", model.range_rows(written.entries)),
     ("appearances", model.appearance_rows(written.entries)),
@@ -530,9 +539,10 @@ fn expect_as_modeled(archive: Archive) {
   with_tool(() => {
     write_file("i.csv", model.intervals_csv())
     write_file("r.csv", written.renamings_csv)
+    write_file("t.csv", written.taxa_csv)
     for name, text in written.files { write_file(name, text) }
     for (section, rows) in expected {
-      result = run_command("-i i.csv -r r.csv -t {section} --csv {written.files.keys().join(" ")}")
+      result = run_command("{arguments} -t {section} --csv")
       expect result.stdout.lines()[1..].map(line => copy line) == rows
       expect result.stderr == written.stderr
       expect result.exit_code == if written.stderr == "" { 0 } else { 1 }
