@@ -166,27 +166,31 @@ spec fn is_settled<N: Key + Copy>(from: N, steps: Map<N, Step<N>>, ends: Map<N, 
 }
 
 // What a name has become after some renamings. It stays at one that isn't renamed.
-spec fn renamed<N: Key + Copy>(steps: Map<N, Step<N>>, name: N, times: Int) -> N {
+pub spec fn renamed<N: Key + Copy>(steps: Map<N, Step<N>>, name: N, times: Int) -> N {
   if times <= 0 { return name }
   previous = renamed(steps, name, times - 1)
   if steps.has(previous) { steps[previous].to } else { previous }
 }
 
-spec data Times { count: Int }
+pub spec data Times { count: Int }
 
-spec fn leads_to<N: Key + Copy>(steps: Map<N, Step<N>>, from: N, to: N) -> Bool {
+pub spec fn leads_to<N: Key + Copy>(steps: Map<N, Step<N>>, from: N, to: N) -> Bool {
   opaque
   any times: Times { times.count >= 0 and renamed(steps, from, times.count) == to }
 }
 
-spec fn leads_into<N: Key + Copy>(steps: Map<N, Step<N>>, from: N, circles: [Circle<N>]) -> Bool {
+pub spec fn leads_into<N: Key + Copy>(
+  steps: Map<N, Step<N>>,
+  from: N,
+  circles: [Circle<N>],
+) -> Bool {
   any circle in circles {
     circle.members.size > 0 and leads_to(steps, from, circle.members[0])
   }
 }
 
 // Its members go round just once, and it has the line of the first one's row.
-spec fn is_circle<N: Key + Copy>(circle: Circle<N>, steps: Map<N, Step<N>>) -> Bool {
+pub spec fn is_circle<N: Key + Copy>(circle: Circle<N>, steps: Map<N, Step<N>>) -> Bool {
   members = circle.members
   members.size > 0
     and (every i, member in members {
