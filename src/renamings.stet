@@ -1,11 +1,13 @@
 // The table of renamed species and sunk genera.
-import ./chains { Chains, Step }
+import ./chains { Chains, Step, Times }
 import ./names { Species, Taxon }
-import ./shortcuts { Shortcuts }
+import ./shortcuts { GenusRows, Shortcuts, SpeciesRows }
 import ./tables
 
+part proofs/renamings
+
 // The table's rows, by their old names.
-data Rows { species: Map<Species, Step<Species>> = Map(), genera: Map<Text, Step<Text>> = Map() }
+data Rows { species: SpeciesRows = Map(), genera: GenusRows = Map() }
 
 pub type Renamings {
   rows: Rows,
@@ -15,6 +17,15 @@ pub type Renamings {
   // These are the species's rows, each carried on by any genus rows that lead it to another.
   species: Chains<Species>,
 }
+  claim identical(@genera.steps, @rows.genera)
+  claim every species: Species {
+    shortcuts.is_skip(@rows.species, @rows.genera, species, @shortcuts.skip_to_own_row(species))
+  }
+
+  claim every from, _ in @species.steps { @rows.species.has(from) }
+  claim every from, step in @rows.species {
+    @species.steps.get(from) == Step { to: @shortcuts.skip_to_own_row(step.to), line: step.line }
+  }
 
 // Renamings that go round for ever. `line` is the row of the first name.
 pub data Circle { line: Int, names: List<Text> }
@@ -92,18 +103,30 @@ fn second_new_name(row: tables.Row, first_name: Str, first_line: Int) -> tables.
 }
 
 fn Renamings.following(take rows: Rows) -> Renamings {
+  claim identical(result.rows, old rows)
+
   genera = chains.follow_all(rows.genera)
-  shortcuts = Shortcuts(rows.species, genera)
+  skips = Shortcuts(rows.species, genera)
   var steps = Map<Species, Step<Species>>()
   for from, step in rows.species {
-    steps[from] = Step { to: shortcuts.skip_to_own_row(step.to), line: step.line }
+    steps[from] = Step { to: skips.skip_to_own_row(step.to), line: step.line }
   }
 
-  Renamings { rows, genera, shortcuts, species: chains.follow_all(steps) }
+  Renamings { rows, genera, shortcuts: skips, species: chains.follow_all(steps) }
 }
 
 // Returns none if the genus's renamings never end.
-pub fn Renamings.latest_genus(self, genus: Text) -> Text? { @genera.latest_name(genus) }
+pub fn Renamings.latest_genus(self, genus: Text) -> Text? {
+  // A genus takes the name that its rows lead to, which isn't sunk. It only has none if they lead
+  // into a circle that's listed.
+  claim match result {
+    some(latest) => chains.leads_to(@rows.genera, genus, latest) and not @sinks(latest)
+    none => chains.leads_into(@rows.genera, genus, @genera.circles)
+  }
+
+  proof chains.leads_to_itself(@rows.genera, genus)
+  @genera.latest_name(genus)
+}
 
 // Returns none if the species's renamings never end.
 pub fn Renamings.latest_name(self, species: Species) -> Species? {
@@ -112,17 +135,121 @@ pub fn Renamings.latest_name(self, species: Species) -> Species? {
   Species { genus: try @latest_genus(last.genus), epithet: last.epithet }
 }
 
-// Whether the table's rows lead from one name to the other, in any number of steps or in none.
-pub spec fn Renamings.links(self, from: Species, to: Species) -> Bool { @species.links(from, to) }
+// What one row makes of a species. Its own row wins over its genus's.
+spec fn Rows.next(self, species: Species) -> Species? {
+  if @species.get(species) is some(step) { return step.to }
+  step = @genera.get(species.genus) else return none
+  Species { genus: step.to, epithet: species.epithet }
+}
 
-pub spec fn Renamings.replaces(self, species: Species) -> Bool { @species.replaces(species) }
+spec fn Rows.after(self, species: Species, times: Int) -> Species {
+  if times <= 0 { return species }
+  next = @next(species) else return species
+  @after(next, times - 1)
+}
+
+// Whether the table's rows lead from one name to the other, in any number of steps or in none.
+pub spec fn Renamings.links(self, from: Species, to: Species) -> Bool {
+  opaque
+  any times: Times { times.count >= 0 and @rows.after(from, times.count) == to }
+}
+
+pub spec fn Renamings.sinks(self, genus: Text) -> Bool { @rows.genera.has(genus) }
+
+pub spec fn Renamings.replaces(self, species: Species) -> Bool {
+  @rows.species.has(species) or @sinks(species.genus)
+}
+
+// A species that stays under no row of its own, however far genus rows take it.
+spec fn Renamings.goes_with_its_genus(self, species: Species) -> Bool {
+  shortcuts.meets_no_row(@rows.species, @rows.genera, species)
+}
+
+spec fn Renamings.leads_into_listed_circle(self, species: Species) -> Bool {
+  (any circle in @species.circles { @links(species, circle.members[0]) }) or any later: Species {
+    @links(species, later)
+      and @goes_with_its_genus(later)
+      and chains.leads_into(@rows.genera, later.genus, @genera.circles)
+  }
+}
+
+// A species takes the name that its rows lead to, which has no row and no sunk genus. It only has
+// none if they lead into a circle that's listed.
+pub proof fn a_species_ends_where_its_rows_do(renamings: Renamings, species: Species) {
+  claim match renamings.latest_name(species) {
+    some(latest) => renamings.links(species, latest) and not renamings.replaces(latest)
+    none => renamings.leads_into_listed_circle(species)
+  }
+
+  claim renamings.replaces(species) or renamings.latest_name(species) == species
+
+  start = renamings.shortcuts.skip_to_own_row(species)
+  links_to_skip(renamings, species)
+  if not renamings.replaces(species) { skip_steps(renamings, species) }
+  if renamings.species.latest_name(start) is some(last) {
+    chains.leads_to_itself(renamings.species.steps, start)
+    follows_own_rows(renamings, species, last)
+    if renamings.latest_genus(last.genus) is some(genus) {
+      chains.leads_to_itself(renamings.rows.genera, last.genus)
+      follows_genus_rows(renamings, last, genus)
+      links_through(renamings, species, last, Species { ..last, genus })
+    }
+  } else {
+    prove every circle in renamings.species.circles {
+      if chains.leads_to(renamings.species.steps, start, circle.members[0]) {
+        renamings.links(species, circle.members[0])
+      }
+    } by {
+      follows_own_rows(renamings, species, circle.members[0])
+    }
+  }
+}
 
 // A species has one latest name, from whichever point in its history it's looked up.
 pub proof fn linked_names_end_together(renamings: Renamings, from: Species, to: Species) {
   require renamings.links(from, to)
   claim renamings.latest_name(from) == renamings.latest_name(to)
 
-  chains.linked_names_end_together(renamings.species, from, to)
+  prove every times: Times {
+    renamings.latest_name(renamings.rows.after(from, times.count)) == renamings.latest_name(from)
+  } by {
+    keeps_latest_name(renamings, from, times.count)
+  }
+}
+
+// A species whose renamings come back to it has no name to count under, and leads into a circle
+// that's listed. If it has its own row, it's one of that circle's members.
+pub proof fn every_circle_is_reported(renamings: Renamings, species: Species, next: Species) {
+  require renamings.rows.next(species) == next, renamings.links(next, species)
+  claim renamings.latest_name(species) is none and renamings.leads_into_listed_circle(species)
+  claim if renamings.rows.species.has(species) {
+    renamings.species.circles.any(circle => circle.members.has(species))
+  }
+
+  a_species_ends_where_its_rows_do(renamings, species)
+  if renamings.latest_name(species) is some(latest) { never_ends(renamings, species, next, latest) }
+  if renamings.rows.species.has(species) {
+    skips_no_own_row(renamings, next, species)
+    chains.every_circle_is_reported(renamings.species, species)
+  }
+}
+
+// Each member's own row, and then genus rows alone, lead to the next member.
+pub proof fn every_listed_circle_is_real(renamings: Renamings) {
+  spec rows = renamings.rows
+  claim every circle in renamings.species.circles {
+    every at, member in circle.members {
+      next = circle.members[if at + 1 < circle.members.size { at + 1 } else { 0 }]
+      rows.species.has(member)
+        and shortcuts.drifts_to(rows.species, rows.genera, rows.species[member].to, next)
+    }
+  }
+
+  claim every circle in renamings.species.circles {
+    circle.line == rows.species[circle.members[0]].line
+  }
+
+  claim every circle in renamings.genera.circles { chains.is_circle(circle, rows.genera) }
 }
 
 pub fn Renamings.circles(self) -> List<Circle> {

@@ -4,7 +4,7 @@ import ./finds { Find, Site }
 import ./line_ends { with_plain_line_ends }
 import ./names { Identification, Judge, Species, Taxon }
 import ./ranges
-import ./renamings { Renamings, linked_names_end_together }
+import ./renamings { Renamings, a_species_ends_where_its_rows_do, linked_names_end_together }
 import ./taxa { Rank, Taxa }
 import ./timescale { Timescale }
 
@@ -140,7 +140,8 @@ fn place_finds(take lines: List<Line>, renamings: Renamings, taxa: Taxa?) -> Sub
   claim every find in result.finds { is_from_its_line(find, lines, renamings, taxa) }
   claim every find in result.finds { is_under(lines, find.line - 1, find.site) }
 
-  // No find counts under a name that has been replaced.
+  // No find counts under a name that has been replaced, or under a sunk genus.
+  claim every find in result.finds { not (find.genus() is some(genus) and renamings.sinks(genus)) }
   claim every find in result.finds {
     not (find.taxon is :species(species) and renamings.replaces(species))
   }
@@ -344,6 +345,10 @@ fn counted_taxon(taxon: Taxon, renamings: Renamings, taxa: Taxa?) -> Taxon {
 }
 
 fn latest_taxon(taxon: Taxon, renamings: Renamings) -> Taxon {
+  if taxon is :species(species) {
+    proof a_species_ends_where_its_rows_do(renamings, species)
+  }
+
   match taxon {
     :group(_) => taxon
     :genus(genus) => :genus(renamings.latest_genus(genus) else fail Reason.circular_name(genus))

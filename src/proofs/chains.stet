@@ -18,7 +18,7 @@ proof fn leads_in<N: Key + Copy>(steps: Map<N, Step<N>>, from: N, times: Times) 
   claim leads_to(steps, from, renamed(steps, from, times.count))
 }
 
-proof fn leads_to_itself<N: Key + Copy>(steps: Map<N, Step<N>>, name: N) {
+pub proof fn leads_to_itself<N: Key + Copy>(steps: Map<N, Step<N>>, name: N) {
   claim leads_to(steps, name, name)
 }
 
@@ -29,7 +29,7 @@ proof fn renamings_add_up<N: Key + Copy>(steps: Map<N, Step<N>>, from: N, a: Int
   if b > 0 { renamings_add_up(steps, from, a, b - 1) }
 }
 
-proof fn leads_through<N: Key + Copy>(steps: Map<N, Step<N>>, from: N, via: N, to: N) {
+pub proof fn leads_through<N: Key + Copy>(steps: Map<N, Step<N>>, from: N, via: N, to: N) {
   require leads_to(steps, from, via), leads_to(steps, via, to)
   claim leads_to(steps, from, to)
   prove every a: Times {
@@ -46,7 +46,7 @@ proof fn leads_through<N: Key + Copy>(steps: Map<N, Step<N>>, from: N, via: N, t
   }
 }
 
-proof fn leads_on<N: Key + Copy>(steps: Map<N, Step<N>>, from: N, via: N) {
+pub proof fn leads_on<N: Key + Copy>(steps: Map<N, Step<N>>, from: N, via: N) {
   require leads_to(steps, from, via), steps.has(via)
   claim leads_to(steps, from, steps[via].to)
 

@@ -215,3 +215,70 @@ proof fn skips_rightly(shortcuts: Shortcuts, own: OwnRows, genera: GenusRows, sp
     }
   }
 }
+
+proof fn meets_one_row(rows: SpeciesRows, genera: GenusRows, species: Species, a: Int, b: Int) {
+  require rows.has(drifted(rows, genera, species, a)), rows.has(drifted(rows, genera, species, b))
+  claim drifted(rows, genera, species, a) == drifted(rows, genera, species, b)
+  decreases a
+
+  if a > 0 and b > 0 and not rows.has(species) and genera.has(species.genus) {
+    meets_one_row(
+      rows,
+      genera,
+      Species { ..species, genus: genera[species.genus].to },
+      a - 1,
+      b - 1,
+    )
+  }
+}
+
+proof fn has_one_answer(
+  rows: SpeciesRows,
+  genera: GenusRows,
+  species: Species,
+  to: Species,
+  found: Text?,
+) {
+  require is_skip(rows, genera, species, to), is_answer(rows, genera, species, found)
+  claim to == Species { ..species, genus: found else species.genus }
+
+  prove every a: Times {
+    every b: Times {
+      first = drifted(rows, genera, species, a.count)
+      second = drifted(rows, genera, species, b.count)
+      not rows.has(first) or not rows.has(second) or first == second
+    }
+  } by {
+    if rows.has(drifted(rows, genera, species, a.count))
+        and rows.has(drifted(rows, genera, species, b.count)) {
+      meets_one_row(rows, genera, species, a.count, b.count)
+    }
+  }
+}
+
+// A species skips to the same row before and after a genus's row moves it, or else to none.
+pub proof fn skips_alike(
+  rows: SpeciesRows,
+  genera: GenusRows,
+  species: Species,
+  to: Species,
+  next_to: Species,
+) {
+  require not rows.has(species), genera.has(species.genus), is_skip(rows, genera, species, to)
+
+  spec next = Species { ..species, genus: genera[species.genus].to }
+
+  require is_skip(rows, genera, next, next_to)
+
+  claim to == if rows.has(next_to) { next_to } else { species }
+
+  prove every times: Times {
+    drifted(rows, genera, next, times.count).epithet == species.epithet
+  } by {
+    keeps_epithet(rows, genera, next, times.count)
+  }
+
+  found: Text? = if rows.has(next_to) { next_to.genus } else { none }
+  drifts_a_row_earlier(rows, genera, species, found)
+  has_one_answer(rows, genera, species, to, found)
+}

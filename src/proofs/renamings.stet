@@ -1,0 +1,256 @@
+// Lemmas that tie the shortcuts and the two sets of chains to following the table a row at a time.
+part of renamings
+
+proof fn links_in(renamings: Renamings, from: Species, times: Times) {
+  require times.count >= 0
+  claim renamings.links(from, renamings.rows.after(from, times.count))
+}
+
+proof fn steps_add_up(rows: Rows, from: Species, a: Int, b: Int) {
+  require a >= 0, b >= 0
+  claim rows.after(rows.after(from, a), b) == rows.after(from, a + b)
+  decreases a
+
+  if a > 0 and rows.next(from) is some(next) { steps_add_up(rows, next, a - 1, b) }
+}
+
+proof fn links_through(renamings: Renamings, from: Species, via: Species, to: Species) {
+  require renamings.links(from, via), renamings.links(via, to)
+  claim renamings.links(from, to)
+
+  rows = renamings.rows
+  prove every a: Times {
+    every b: Times {
+      if a.count >= 0
+          and b.count >= 0
+          and rows.after(from, a.count) == via
+          and rows.after(via, b.count) == to {
+        renamings.links(from, to)
+      }
+    }
+  } by {
+    steps_add_up(rows, from, a.count, b.count)
+    links_in(renamings, from, Times { count: a.count + b.count })
+  }
+}
+
+proof fn links_to_next(renamings: Renamings, from: Species) {
+  claim renamings.links(from, from)
+  claim if renamings.rows.next(from) is some(next) { renamings.links(from, next) }
+
+  links_in(renamings, from, Times { count: 0 })
+  links_in(renamings, from, Times { count: 1 })
+}
+
+proof fn links_to_drifted(renamings: Renamings, from: Species, times: Int) {
+  spec rows = renamings.rows
+  claim renamings.links(from, shortcuts.drifted(rows.species, rows.genera, from, times))
+
+  decreases times
+
+  links_to_next(renamings, from)
+  if times > 0 and not rows.species.has(from) and rows.next(from) is some(next) {
+    links_to_drifted(renamings, next, times - 1)
+    links_through(
+      renamings,
+      from,
+      next,
+      shortcuts.drifted(rows.species, rows.genera, next, times - 1),
+    )
+  }
+}
+
+spec fn Renamings.skip(self, species: Species) -> Species { @shortcuts.skip_to_own_row(species) }
+
+proof fn links_to_skip(renamings: Renamings, from: Species) {
+  claim renamings.links(from, renamings.skip(from))
+  claim renamings.skip(renamings.skip(from)) == renamings.skip(from)
+
+  rows = renamings.rows
+  links_to_next(renamings, from)
+  skip_steps(renamings, renamings.skip(from))
+  if rows.species.has(renamings.skip(from)) {
+    prove shortcuts.drifts_to(rows.species, rows.genera, from, renamings.skip(from))
+    prove every times: Times {
+      renamings.links(from, shortcuts.drifted(rows.species, rows.genera, from, times.count))
+    } by {
+      links_to_drifted(renamings, from, times.count)
+    }
+  }
+}
+
+// A species that a genus's row moves has the same row of its own ahead of it as before, or none.
+proof fn skip_steps(renamings: Renamings, from: Species) {
+  spec rows = renamings.rows
+  claim if not rows.species.has(from) and rows.next(from) is some(next) {
+    if rows.species.has(renamings.skip(next)) {
+      renamings.skip(from) == renamings.skip(next)
+    } else {
+      renamings.skip(from) == from and renamings.skip(next) == next
+    }
+  } else {
+    renamings.skip(from) == from
+  }
+
+  if not rows.species.has(from) and rows.next(from) is some(next) {
+    shortcuts.skips_alike(
+      rows.species,
+      rows.genera,
+      from,
+      renamings.skip(from),
+      renamings.skip(next),
+    )
+  } else {
+    shortcuts.stays(rows.species, rows.genera, from)
+  }
+}
+
+proof fn follows_own_rows_for(renamings: Renamings, from: Species, times: Int) {
+  spec later = chains.renamed(renamings.species.steps, renamings.skip(from), times)
+  claim renamings.links(from, later) and renamings.skip(later) == later
+
+  if times <= 0 {
+    links_to_skip(renamings, from)
+    return
+  }
+
+  follows_own_rows_for(renamings, from, times - 1)
+  previous = chains.renamed(renamings.species.steps, renamings.skip(from), times - 1)
+  if renamings.rows.species.get(previous) is some(step) {
+    links_to_next(renamings, previous)
+    links_through(renamings, from, previous, step.to)
+    links_to_skip(renamings, step.to)
+    links_through(renamings, from, step.to, later)
+  }
+}
+
+proof fn follows_own_rows(renamings: Renamings, from: Species, to: Species) {
+  spec steps = renamings.species.steps
+
+  require chains.leads_to(steps, renamings.skip(from), to)
+
+  claim renamings.links(from, to) and renamings.skip(to) == to
+
+  prove every times: Times {
+    later = chains.renamed(steps, renamings.skip(from), times.count)
+    renamings.links(from, later) and renamings.skip(later) == later
+  } by {
+    follows_own_rows_for(renamings, from, times.count)
+  }
+}
+
+proof fn follows_genus_rows_for(renamings: Renamings, from: Species, times: Int) {
+  spec rows = renamings.rows
+
+  require not rows.species.has(renamings.skip(from))
+
+  spec later = Species { ..from, genus: chains.renamed(rows.genera, from.genus, times) }
+  claim renamings.links(from, later) and not rows.species.has(renamings.skip(later))
+
+  if times <= 0 {
+    links_to_next(renamings, from)
+    return
+  }
+
+  follows_genus_rows_for(renamings, from, times - 1)
+  previous = Species { ..from, genus: chains.renamed(rows.genera, from.genus, times - 1) }
+  skip_steps(renamings, previous)
+  links_to_next(renamings, previous)
+  links_through(renamings, from, previous, later)
+}
+
+proof fn follows_genus_rows(renamings: Renamings, from: Species, genus: Text) {
+  spec rows = renamings.rows
+
+  require not rows.species.has(renamings.skip(from)),
+    chains.leads_to(rows.genera, from.genus, genus)
+
+  claim renamings.links(from, Species { ..from, genus })
+    and not rows.species.has(Species { ..from, genus })
+
+  prove every times: Times {
+    later = Species { ..from, genus: chains.renamed(rows.genera, from.genus, times.count) }
+    renamings.links(from, later) and not rows.species.has(renamings.skip(later))
+  } by {
+    follows_genus_rows_for(renamings, from, times.count)
+  }
+
+  skip_steps(renamings, Species { ..from, genus })
+}
+
+proof fn keeps_latest_name(renamings: Renamings, from: Species, times: Int) {
+  claim renamings.latest_name(renamings.rows.after(from, times)) == renamings.latest_name(from)
+  decreases times
+
+  if times > 0 and renamings.rows.next(from) is some(next) {
+    skip_steps(renamings, from)
+    prove renamings.latest_name(next) == renamings.latest_name(from)
+    keeps_latest_name(renamings, next, times - 1)
+  }
+}
+
+proof fn never_ends_after(rows: Rows, species: Species, next: Species, round: Int, times: Int) {
+  require rows.next(species) == next, round >= 0, rows.after(next, round) == species
+  claim rows.next(rows.after(species, times)) is not none
+  decreases times
+
+  if times > 0 and rows.next(next) is some(later) {
+    steps_add_up(rows, next, round, 1)
+    never_ends_after(rows, next, later, round, times - 1)
+  }
+}
+
+// If a species comes back to itself, then a row applies to every name that it leads to.
+proof fn never_ends(renamings: Renamings, species: Species, next: Species, later: Species) {
+  spec rows = renamings.rows
+
+  require rows.next(species) == next,
+    renamings.links(next, species),
+    renamings.links(species, later)
+
+  claim renamings.replaces(later)
+
+  prove every round: Times {
+    every times: Times {
+      if round.count >= 0 and rows.after(next, round.count) == species {
+        rows.next(rows.after(species, times.count)) is not none
+      }
+    }
+  } by {
+    never_ends_after(rows, species, next, round.count, times.count)
+  }
+}
+
+proof fn skips_no_own_row_in(renamings: Renamings, from: Species, to: Species, times: Int) {
+  spec rows = renamings.rows
+  spec steps = renamings.species.steps
+
+  require rows.after(from, times) == to, rows.species.has(to)
+
+  claim chains.leads_to(steps, renamings.skip(from), to) and rows.species.has(renamings.skip(from))
+
+  decreases times
+
+  skip_steps(renamings, from)
+  chains.leads_to_itself(steps, from)
+  if times > 0 and rows.next(from) is some(next) {
+    skips_no_own_row_in(renamings, next, to, times - 1)
+    if rows.species.has(from) {
+      chains.leads_on(steps, from, from)
+      chains.leads_through(steps, from, renamings.skip(next), to)
+    }
+  }
+}
+
+proof fn skips_no_own_row(renamings: Renamings, from: Species, to: Species) {
+  require renamings.links(from, to), renamings.rows.species.has(to)
+  claim chains.leads_to(renamings.species.steps, renamings.skip(from), to)
+
+  prove every times: Times {
+    if renamings.rows.after(from, times.count) == to {
+      chains.leads_to(renamings.species.steps, renamings.skip(from), to)
+    }
+  } by {
+    skips_no_own_row_in(renamings, from, to, times.count)
+  }
+}
