@@ -69,6 +69,13 @@ pub fn parse(
   renamings: Renamings,
   taxa: Taxa?,
 ) -> Submission {
+  // No find counts under a sunk genus, and with a table of taxa only listed genera are counted.
+  claim every find in result.finds {
+    if find.genus() is some(genus) {
+      not renamings.sinks(genus) and (taxa is none or is_listed_as(:genus, genus, taxa))
+    }
+  }
+
   // From a find up to the header that dates it, only blanks and comments stand at the margin.
   spec raw_lines = with_plain_line_ends(text).lines()
   claim every find in result.finds {
@@ -144,6 +151,16 @@ fn place_finds(take lines: List<Line>, renamings: Renamings, taxa: Taxa?) -> Sub
   claim every find in result.finds { not (find.genus() is some(genus) and renamings.sinks(genus)) }
   claim every find in result.finds {
     not (find.taxon is :species(species) and renamings.replaces(species))
+  }
+
+  // With a table of taxa, a find is of a listed genus, or else of a listed group.
+  claim every find in result.finds {
+    taxa is none
+      or is_listed_as(
+        if find.genus() is none { :group } else { :genus },
+        find.taxon.genus_or_group(),
+        taxa,
+      )
   }
 
   // Each line that could be a find gives either one find or one message, and no other gives any.
@@ -268,7 +285,7 @@ spec fn has_site(lines: [Line], at: Int) -> Bool {
   any top, line in lines { line is :header(_) and is_unbroken(lines, top, at) }
 }
 
-spec fn is_listed_as(rank: Rank, name: Text, taxa: Taxa?) -> Bool {
+spec fn is_listed_as(rank: Rank, name: Str, taxa: Taxa?) -> Bool {
   taxa is some(listed) and listed.rank(name) == rank
 }
 

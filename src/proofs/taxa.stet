@@ -1,0 +1,57 @@
+// Lemmas about following parents up as far as one group, and about keeping its finds.
+part of taxa
+
+spec fn is_cut_at(lineages: Chains<Text>, parents: Map<Text, Step<Text>>, group: Text) -> Bool {
+  every name: Text {
+    lineages.steps.get(name) == if name == group { none } else { parents.get(name) }
+  }
+}
+
+proof fn follows_parents(
+  parents: Map<Text, Step<Text>>,
+  lineages: Chains<Text>,
+  group: Text,
+  name: Text,
+  times: Int,
+) {
+  require is_cut_at(lineages, parents, group)
+  claim chains.leads_to(parents, name, chains.renamed(lineages.steps, name, times))
+  claim lineages.latest_name(name) == group
+    or lineages.latest_name(name) == lineages.latest_name(chains.renamed(parents, name, times))
+
+  if times <= 0 {
+    chains.leads_to_itself(parents, name)
+    return
+  }
+
+  follows_parents(parents, lineages, group, name, times - 1)
+  previous = chains.renamed(lineages.steps, name, times - 1)
+  if lineages.steps.has(previous) { chains.leads_on(parents, name, previous) }
+}
+
+proof fn ends_at_the_cut(
+  parents: Map<Text, Step<Text>>,
+  lineages: Chains<Text>,
+  group: Text,
+  name: Text,
+) {
+  require is_cut_at(lineages, parents, group)
+  claim (lineages.latest_name(name) == group) == chains.leads_to(parents, name, group)
+
+  chains.leads_to_itself(lineages.steps, name)
+  prove every times: Times {
+    chains.leads_to(parents, name, chains.renamed(lineages.steps, name, times.count))
+      and (chains.renamed(parents, name, times.count) != group
+        or lineages.latest_name(name) == group)
+  } by {
+    follows_parents(parents, lineages, group, name, times.count)
+  }
+}
+
+proof fn keeps_all_or_none(group: Group, finds: [Find], name: Text) {
+  spec kept = finds.filter(find => group.has(find.taxon.genus_or_group()))
+  claim kept.filter(find => find.genus() == name)
+    == if group.has(name) { finds.filter(find => find.genus() == name) } else { [] }
+
+  if finds.size > 0 { keeps_all_or_none(group, finds[..finds.size - 1], name) }
+}
