@@ -1,4 +1,5 @@
 // Follows rows that each lead from one name to another, to where they end or go round in a circle.
+// It's written in terms of renamings, but serves for a taxon's parents too.
 part proofs/chains
 
 // Names that are each renamed to the next, and the last to the first. `line` is the first's row.
