@@ -124,7 +124,6 @@ pub fn Renamings.latest_genus(self, genus: Text) -> Text? {
     none => chains.leads_into(@rows.genera, genus, @genera.circles)
   }
 
-  proof chains.leads_to_itself(@rows.genera, genus)
   @genera.latest_name(genus)
 }
 

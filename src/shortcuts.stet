@@ -67,21 +67,15 @@ fn add_trees(edit ahead: Map<Text, Tree>, start: Text, own: OwnRows, genera: Gen
   var path = List<Text>(), at = start
   while genera.has(at) and not ahead.has(at) {
     invariant start == if path.is_empty() { at } else { path[0] }
-    invariant every genus in path { genera.has(genus) }
 
     path.push(at)
     at = genera[at].to
   }
 
-  if not ahead.has(at) {
-    ahead[at] = own.added_to(:empty, at)
-    proof is_right_at_the_end(own, genera, at, ahead[at])
-  }
+  if not ahead.has(at) { ahead[at] = own.added_to(:empty, at) }
 
-  for done, genus in reverse path {
+  for genus in reverse path {
     invariant every known, tree in ahead { own.is_right(tree, known, genera) }
-    invariant every known, _ in old ahead { ahead.has(known) }
-    invariant ahead.has(at) and every i in done..path.size { ahead.has(path[i]) }
 
     next = ahead[genera[genus].to]
     tree = own.added_to(next, genus)

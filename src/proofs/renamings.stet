@@ -30,7 +30,6 @@ proof fn links_through(renamings: Renamings, from: Species, via: Species, to: Sp
     }
   } by {
     steps_add_up(rows, from, a.count, b.count)
-    links_in(renamings, from, Times { count: a.count + b.count })
   }
 }
 
@@ -38,7 +37,6 @@ proof fn links_to_next(renamings: Renamings, from: Species) {
   claim renamings.links(from, from)
   claim if renamings.rows.next(from) is some(next) { renamings.links(from, next) }
 
-  links_in(renamings, from, Times { count: 0 })
   links_in(renamings, from, Times { count: 1 })
 }
 
@@ -51,12 +49,6 @@ proof fn links_to_drifted(renamings: Renamings, from: Species, times: Int) {
   links_to_next(renamings, from)
   if times > 0 and not rows.species.has(from) and rows.next(from) is some(next) {
     links_to_drifted(renamings, next, times - 1)
-    links_through(
-      renamings,
-      from,
-      next,
-      shortcuts.drifted(rows.species, rows.genera, next, times - 1),
-    )
   }
 }
 
@@ -70,7 +62,6 @@ proof fn links_to_skip(renamings: Renamings, from: Species) {
   links_to_next(renamings, from)
   skip_steps(renamings, renamings.skip(from))
   if rows.species.has(renamings.skip(from)) {
-    prove shortcuts.drifts_to(rows.species, rows.genera, from, renamings.skip(from))
     prove every times: Times {
       renamings.links(from, shortcuts.drifted(rows.species, rows.genera, from, times.count))
     } by {
@@ -100,8 +91,6 @@ proof fn skip_steps(renamings: Renamings, from: Species) {
       renamings.skip(from),
       renamings.skip(next),
     )
-  } else {
-    shortcuts.stays(rows.species, rows.genera, from)
   }
 }
 
@@ -120,7 +109,6 @@ proof fn follows_own_rows_for(renamings: Renamings, from: Species, times: Int) {
     links_to_next(renamings, previous)
     links_through(renamings, from, previous, step.to)
     links_to_skip(renamings, step.to)
-    links_through(renamings, from, step.to, later)
   }
 }
 
@@ -147,10 +135,7 @@ proof fn follows_genus_rows_for(renamings: Renamings, from: Species, times: Int)
   spec later = Species { ..from, genus: chains.renamed(rows.genera, from.genus, times) }
   claim renamings.links(from, later) and not rows.species.has(renamings.skip(later))
 
-  if times <= 0 {
-    links_to_next(renamings, from)
-    return
-  }
+  if times <= 0 { return }
 
   follows_genus_rows_for(renamings, from, times - 1)
   previous = Species { ..from, genus: chains.renamed(rows.genera, from.genus, times - 1) }
@@ -174,8 +159,6 @@ proof fn follows_genus_rows(renamings: Renamings, from: Species, genus: Text) {
   } by {
     follows_genus_rows_for(renamings, from, times.count)
   }
-
-  skip_steps(renamings, Species { ..from, genus })
 }
 
 proof fn keeps_latest_name(renamings: Renamings, from: Species, times: Int) {

@@ -49,8 +49,6 @@ pub proof fn stays(rows: SpeciesRows, genera: GenusRows, species: Species) {
   require rows.has(species) or not genera.has(species.genus)
   claim every to: Species { drifts_to(rows, genera, species, to) == (to == species) }
   claim meets_no_row(rows, genera, species) == not rows.has(species)
-
-  drifts_in(rows, genera, species, Times { count: 0 })
 }
 
 proof fn drifts_a_row_earlier(
@@ -85,17 +83,6 @@ proof fn never_has_row(rows: SpeciesRows, genera: GenusRows, species: Species, t
   claim not rows.has(drifted(rows, genera, species, times.count))
 }
 
-proof fn is_right_at_the_end(own: OwnRows, genera: GenusRows, genus: Text, tree: Tree) {
-  require not genera.has(genus), own.extends(tree, :empty, genus)
-  claim own.is_right(tree, genus, genera)
-
-  prove every epithet, number in own.numbers {
-    is_answer(own.rows, genera, Species { genus, epithet }, tree.at(number))
-  } by {
-    stays(own.rows, genera, Species { genus, epithet })
-  }
-}
-
 proof fn is_right_a_row_earlier(
   own: OwnRows,
   genera: GenusRows,
@@ -111,9 +98,7 @@ proof fn is_right_a_row_earlier(
     is_answer(own.rows, genera, Species { genus, epithet }, tree.at(number))
   } by {
     species = Species { genus, epithet }
-    if own.rows.has(species) {
-      stays(own.rows, genera, species)
-    } else {
+    if not own.rows.has(species) {
       drifts_a_row_earlier(own.rows, genera, species, later.at(number))
     }
   }
@@ -206,7 +191,6 @@ proof fn skips_rightly(shortcuts: Shortcuts, own: OwnRows, genera: GenusRows, sp
   require every genus, _ in genera { shortcuts.ahead.has(genus) }
   claim is_skip(own.rows, genera, species, shortcuts.skip_to_own_row(species))
 
-  if own.rows.has(species) or not genera.has(species.genus) { stays(own.rows, genera, species) }
   if not own.numbers.has(species.epithet) {
     prove every times: Times {
       not own.rows.has(drifted(own.rows, genera, species, times.count))

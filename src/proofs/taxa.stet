@@ -19,10 +19,7 @@ proof fn follows_parents(
   claim lineages.latest_name(name) == group
     or lineages.latest_name(name) == lineages.latest_name(chains.renamed(parents, name, times))
 
-  if times <= 0 {
-    chains.leads_to_itself(parents, name)
-    return
-  }
+  if times <= 0 { return }
 
   follows_parents(parents, lineages, group, name, times - 1)
   previous = chains.renamed(lineages.steps, name, times - 1)
@@ -38,7 +35,6 @@ proof fn ends_at_the_cut(
   require is_cut_at(lineages, parents, group)
   claim (lineages.latest_name(name) == group) == chains.leads_to(parents, name, group)
 
-  chains.leads_to_itself(lineages.steps, name)
   prove every times: Times {
     chains.leads_to(parents, name, chains.renamed(lineages.steps, name, times.count))
       and (chains.renamed(parents, name, times.count) != group
