@@ -249,6 +249,17 @@ pub proof fn every_listed_circle_is_real(renamings: Renamings) {
   }
 
   claim every circle in renamings.genera.circles { chains.is_circle(circle, rows.genera) }
+
+  // None of them has a name to count under.
+  claim every circle in renamings.species.circles {
+    every member in circle.members { renamings.latest_name(member) is none }
+  } by {
+    skip_steps(renamings, member)
+  }
+
+  claim every circle in renamings.genera.circles {
+    every member in circle.members { renamings.latest_genus(member) is none }
+  }
 }
 
 pub fn Renamings.circles(self) -> List<Circle> {
