@@ -2,12 +2,19 @@
 
 ## Open questions about the spec
 
-None.
+- **Should `--majority` count a site in a subdivision of its own age?** Its ticket asks for each interval
+  that holds more than half of the age, but SPEC.md says that a broadly dated site is never assigned to a
+  subdivision (rule 2). Where they clash, rule 2 is kept. So a Campanian site (83.6 to 72.1) doesn't count
+  in the Judithian (79.6 to 73.5), though that's 53% of its age.
+- **Is an age that's written as a range a broad interval, for rule 2?** It's taken for one, as it is without
+  `--majority`, so that only a site's dates matter, and not how they're written. So `Campanian to
+  Maastrichtian` counts in neither stage, though 65% of it is Campanian.
 
 ## Rules that must always hold
 
 1. A doubtful identification never extends a certain range.
-2. A site dated only to a broad interval is never assigned to one of its subdivisions.
+2. A site dated only to a broad interval is never assigned to one of its subdivisions, even with
+   `--majority`.
 3. Whichever kinds of row apply, a species counts under one genus, which is that of its latest name,
    and never a sunk one.
 4. Every circular renaming is reported, whichever kinds of row it's made of.
@@ -20,6 +27,9 @@ None.
 9. If a table is accepted, no row of it has been lost.
 10. With `--taxa`, only listed genera are ever counted.
 11. `--within` keeps all of a genus's finds or none, so it never changes a range or its records.
+12. One find is never counted as found in two intervals that share no time.
+13. `--majority` never lowers a `certain` or a `range_through` count.
+14. `--majority` never changes a range or its records.
 
 ## Other rules
 
@@ -79,6 +89,8 @@ None.
   with a qualifier, such as `late Campanian` or `Campanian?`, is refused unless the table lists it.
 - A range of intervals may be in either order, and takes in both and all the time between them.
 - Two intervals with the same dates are the same stretch of time, and have the same counts.
+- An interval that starts or ends with a site's age, and is shorter, is still a subdivision of it.
+- `--majority` can lower a `doubtful` count, when it makes a genus certain in that interval.
 - When records tie for an appearance, the more closely dated wins, and all with its dates are listed.
 - Finds just on each side of a boundary give a certain range of no length, such as 66 to 66.
 - In CSV output, a cell that a spreadsheet would run as a formula gets a `'` in front. Other signs
