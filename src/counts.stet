@@ -3,44 +3,54 @@ import ./finds { Find }
 import ./ranges { Genus, Range }
 import ./spans { Span }
 
+// How much of a site's age an interval has to hold, for the site's finds to count in it.
+pub type Share = whole | majority
+
+fn Share.counts_in(self, age: Span, interval: Span) -> Bool {
+  if age.is_within(interval) { return true }
+
+  // A site is never assigned to a subdivision of its age, however much of the age that holds.
+  self is :majority and age.is_mostly_within(interval) and not interval.is_within(age)
+}
+
 pub data Count {
-  certain: Int = 0,        // genera with a sure find dated within the interval
-  doubtful: Int = 0,       // genera with finds dated within it, all of them doubtful
+  certain: Int = 0,        // genera with a sure find that counts in the interval
+  doubtful: Int = 0,       // genera with finds that count in it, all of them doubtful
   range_through: Int = 0,  // the certain ones, and any whose certain range reaches into it
 }
 
 // Returns a count for each of the intervals.
-pub fn count_genera(genera: [Genus], intervals: [Span]) -> List<Count> {
+pub fn count_genera(genera: [Genus], intervals: [Span], share: Share) -> List<Count> {
   claim result.size == intervals.size
   claim every at, interval in intervals {
-    result[at].certain == genera.count(genus => is_surely_found(genus.finds, interval))
+    result[at].certain == genera.count(genus => is_surely_found(genus.finds, interval, share))
       and result[at].doubtful
-        == genera.count(genus => is_only_doubtfully_found(genus.finds, interval))
+        == genera.count(genus => is_only_doubtfully_found(genus.finds, interval, share))
   }
 
   claim every at, interval in intervals {
     result[at].range_through == genera.count(
-      genus => is_surely_found(genus.finds, interval) or is_bracketed(genus.finds, interval)
+      genus => is_surely_found(genus.finds, interval, share) or is_bracketed(genus.finds, interval)
     )
   }
 
   var counts = List.filled(intervals.size, Count {})
   for genus in genera {
     certain_range = ranges.certain_range(genus.finds)
-    for at, interval in intervals { counts[at].add(genus.finds, certain_range, interval) }
+    for at, interval in intervals { counts[at].add(genus.finds, certain_range, interval, share) }
   }
 
   counts
 }
 
-fn Count.add(edit self, finds: [Find], certain_range: Range?, interval: Span) {
-  if finds.any(find => not find.is_doubtful and find.span().is_within(interval)) {
+fn Count.add(edit self, finds: [Find], certain_range: Range?, interval: Span, share: Share) {
+  if finds.any(find => not find.is_doubtful and share.counts_in(find.span(), interval)) {
     @certain += 1
     @range_through += 1
     return
   }
 
-  if finds.any(find => find.span().is_within(interval)) { @doubtful += 1 }
+  if finds.any(find => share.counts_in(find.span(), interval)) { @doubtful += 1 }
   if certain_range is some(range) and reaches_into(range, interval) { @range_through += 1 }
 }
 
@@ -49,17 +59,26 @@ fn reaches_into(range: Range, interval: Span) -> Bool {
   range.older > interval.younger and range.younger < interval.older
 }
 
-// No part of the site's age is outside the interval.
-spec fn is_dated_to(find: Find, interval: Span) -> Bool {
-  not (find.site.age.span.older > interval.older or find.site.age.span.younger < interval.younger)
+spec fn is_dated_to(find: Find, interval: Span, share: Share) -> Bool {
+  age = find.site.age.span
+  match share {
+    :whole => not (age.older > interval.older or age.younger < interval.younger)
+    :majority =>
+      2 * years_in_both(age, interval) > years_in_both(age, age) and not is_broader(age, interval)
+  }
 }
 
-spec fn is_surely_found(finds: [Find], interval: Span) -> Bool {
-  any find in finds { is_dated_to(find, interval) and not find.is_doubtful }
+spec fn years_in_both(a: Span, b: Span) -> Int {
+  max(min(a.older.units, b.older.units) - max(a.younger.units, b.younger.units), 0)
 }
 
-spec fn is_only_doubtfully_found(finds: [Find], interval: Span) -> Bool {
-  (any find in finds { is_dated_to(find, interval) }) and not is_surely_found(finds, interval)
+spec fn is_surely_found(finds: [Find], interval: Span, share: Share) -> Bool {
+  any find in finds { is_dated_to(find, interval, share) and not find.is_doubtful }
+}
+
+spec fn is_only_doubtfully_found(finds: [Find], interval: Span, share: Share) -> Bool {
+  (any find in finds { is_dated_to(find, interval, share) })
+    and not is_surely_found(finds, interval, share)
 }
 
 // Part of the interval lies between two sure finds.
@@ -76,14 +95,19 @@ spec fn is_bracketed(finds: [Find], interval: Span) -> Bool {
 }
 
 // However many finds are dated to a broad interval, they add nothing to any count of a subdivision.
-pub proof fn broad_sites_count_in_no_subdivision(genera: [Genus], broad: Span, intervals: [Span]) {
+pub proof fn broad_sites_count_in_no_subdivision(
+  genera: [Genus],
+  broad: Span,
+  intervals: [Span],
+  share: Share,
+) {
   require every genus in genera {
     every find in genus.finds { find.span() == broad }
   }
 
   claim every at, interval in intervals {
     if interval.is_within(broad) and interval != broad {
-      count_genera(genera, intervals)[at] == Count {}
+      count_genera(genera, intervals, share)[at] == Count {}
     }
   }
 }
@@ -94,6 +118,7 @@ pub proof fn broad_sites_change_no_subdivision(
   b: [Genus],
   intervals: [Span],
   at: Size,
+  share: Share,
 ) {
   require at < intervals.size, a.size == b.size
   require every i in 0..a.size {
@@ -105,13 +130,13 @@ pub proof fn broad_sites_change_no_subdivision(
       })
   }
 
-  claim count_genera(a, intervals)[at] == count_genera(b, intervals)[at]
+  claim count_genera(a, intervals, share)[at] == count_genera(b, intervals, share)[at]
 
   interval = intervals[at]
   prove every i in 0..a.size {
-    is_surely_found(a[i].finds, interval) == is_surely_found(b[i].finds, interval)
-      and is_only_doubtfully_found(a[i].finds, interval)
-        == is_only_doubtfully_found(b[i].finds, interval)
+    is_surely_found(a[i].finds, interval, share) == is_surely_found(b[i].finds, interval, share)
+      and is_only_doubtfully_found(a[i].finds, interval, share)
+        == is_only_doubtfully_found(b[i].finds, interval, share)
       and is_bracketed(a[i].finds, interval) == is_bracketed(b[i].finds, interval)
   }
 }
@@ -122,24 +147,32 @@ spec fn is_broader(age: Span, interval: Span) -> Bool {
 
 // If `names` lists each genus that has a sure find in an interval once, that's how many are
 // counted.
-pub proof fn each_genus_counts_once(finds: [Find], intervals: [Span], at: Size, names: [Text]) {
+pub proof fn each_genus_counts_once(
+  finds: [Find],
+  intervals: [Span],
+  at: Size,
+  names: [Text],
+  share: Share,
+) {
   require at < intervals.size, names.all_distinct(name => name)
   require every name in names {
     any find in finds {
-      find.genus() == name and not find.is_doubtful and is_dated_to(find, intervals[at])
+      find.genus() == name and not find.is_doubtful and is_dated_to(find, intervals[at], share)
     }
   }
 
   require every find in finds {
-    if find.genus() is some(name) and not find.is_doubtful and is_dated_to(find, intervals[at]) {
+    if find.genus() is some(name)
+        and not find.is_doubtful
+        and is_dated_to(find, intervals[at], share) {
       names.has(name)
     }
   }
 
-  claim count_genera(ranges.by_genus(finds), intervals)[at].certain == names.size
+  claim count_genera(ranges.by_genus(finds), intervals, share)[at].certain == names.size
 
   genera = ranges.by_genus(finds)
-  found = genera.filter(genus => is_surely_found(genus.finds, intervals[at]))
+  found = genera.filter(genus => is_surely_found(genus.finds, intervals[at], share))
   prove found.all_distinct(genus => genus.name)
   prove every genus in found { names.has(genus.name) }
 

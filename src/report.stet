@@ -83,7 +83,7 @@ fn appearance_table(genera: [Genus]) -> Table {
 fn count_table(genera: [Genus], intervals: [Interval]) -> Table {
   columns = words(["interval"]) + numbers(["from", "to", "certain", "doubtful", "range_through"])
   var rows = List<List<Text>>()
-  for at, count in counts.count_genera(genera, intervals.map(interval => interval.span)) {
+  for at, count in counts.count_genera(genera, intervals.map(interval => interval.span), :whole) {
     var row: List<Text> = [intervals[at].name]
     row += span_cells(intervals[at].span)
     row += ["{count.certain}", "{count.doubtful}", "{count.range_through}"]

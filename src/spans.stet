@@ -12,6 +12,14 @@ pub fn Span.is_within(self, outer: Span) -> Bool {
   @older <= outer.older and @younger >= outer.younger
 }
 
+// Whether more than half of its time is in the other.
+pub fn Span.is_mostly_within(self, other: Span) -> Bool {
+  if @younger >= other.older or @older <= other.younger { return false }
+  inside = min(@older, other.older) - max(@younger, other.younger)
+  outside = (@older - @younger) - inside
+  inside > outside
+}
+
 // The shortest span that takes in both.
 pub fn Span.joined(self, other: Span) -> Span {
   // A range of intervals is never narrower than either of them, and never wider than it has to be.
