@@ -97,4 +97,5 @@
   may get a whole row put in quotes, but a `?` at the start of a cell doesn't.
 - CSV and the aligned tables both show a text direction override, embedding or isolate as U+FFFD, and
   leave out the invisible marks U+200E, U+200F and U+061C.
-- An option that's given twice is refused, so several tables of renamings have to be merged first.
+- An option that takes a value is refused if it's given twice, so several tables of renamings have to be
+  merged first. `--csv` and `--majority` may be repeated.

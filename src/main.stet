@@ -2,6 +2,7 @@
 import cli
 import io
 import printf
+import ./counts { Share }
 import ./finds { Find }
 import ./renamings { Renamings }
 import ./report { Results, Section }
@@ -11,13 +12,15 @@ import ./taxa { Group, Taxa }
 import ./timescale { Timescale }
 
 // Works out each fossil genus's certain and possible range in time. With no SUBMISSION, it reads
-// standard input.
+// standard input. With --majority, a site counts in each interval that holds more than half of its
+// age, though never in a subdivision of that age.
 data Options {
   intervals: cli.File,                // a CSV table with the columns name, start_ma and end_ma
   renamings: cli.File?,               // a CSV table with the columns old_name and new_name
   taxa: cli.File?,                    // a CSV table with the columns name, rank and parent
   within: Text?,                      // use only the finds in this group of the taxa
   submissions: List<cli.FileOrDash>,  // lines such as "site NAME | AGE", each followed by its finds
+  majority: Bool,                     // count a site where most of its age lies
   section: Section?,                  // print only this table
   csv: Bool,                          // print that table as CSV
 } where section is not none or not csv, "--csv needs --table"
@@ -119,7 +122,8 @@ fn run(options: Options) -> Outcome {
   }
 
   for problem in inputs.problems { problem.print() }
-  output = format_results(Results(take inputs.finds, inputs.scale.intervals()), options)
+  share: Share = if options.majority { :majority } else { :whole }
+  output = format_results(Results(take inputs.finds, inputs.scale.intervals(), share), options)
   io.with_stdout(add => add(output)) catch e {
     Log.line("fossil-ranges: the output is incomplete: {e}")
     return :output_lost

@@ -2,7 +2,7 @@
 import csv
 import printf
 import unicode
-import ./counts
+import ./counts { Share }
 import ./finds { Find }
 import ./ranges { Appearance, Genus, Range }
 import ./spans { Span, format_ma }
@@ -80,10 +80,10 @@ fn appearance_table(genera: [Genus]) -> Table {
   Table { columns, rows }
 }
 
-fn count_table(genera: [Genus], intervals: [Interval]) -> Table {
+fn count_table(genera: [Genus], intervals: [Interval], share: Share) -> Table {
   columns = words(["interval"]) + numbers(["from", "to", "certain", "doubtful", "range_through"])
   var rows = List<List<Text>>()
-  for at, count in counts.count_genera(genera, intervals.map(interval => interval.span), :whole) {
+  for at, count in counts.count_genera(genera, intervals.map(interval => interval.span), share) {
     var row: List<Text> = [intervals[at].name]
     row += span_cells(intervals[at].span)
     row += ["{count.certain}", "{count.doubtful}", "{count.range_through}"]
@@ -110,20 +110,24 @@ fn find_table(finds: [Find]) -> Table {
   Table { columns, rows }
 }
 
-pub type Results { finds: List<Find>, genera: List<Genus>, intervals: List<Interval> }
+pub type Results { finds: List<Find>, genera: List<Genus>, intervals: List<Interval>, share: Share }
   // Every table is made from the same finds.
   claim @genera == ranges.by_genus(@finds)
 
-pub fn Results.new(take finds: List<Find>, take intervals: List<Interval>) -> Results {
+pub fn Results.new(
+  take finds: List<Find>,
+  take intervals: List<Interval>,
+  share: Share,
+) -> Results {
   genera = ranges.by_genus(finds)
-  Results { finds, genera, intervals }
+  Results { finds, genera, intervals, share }
 }
 
 fn Results.table(self, section: Section) -> Table {
   match section {
     :ranges => range_table(@genera)
     :appearances => appearance_table(@genera)
-    :counts => count_table(@genera, @intervals)
+    :counts => count_table(@genera, @intervals, @share)
     :finds => find_table(@finds)
   }
 }

@@ -4,7 +4,8 @@ import ./finds { Site }
 fn results_with(text: Str) -> Results {
   age = Interval { name: text, span: Span { older: 2, younger: 1 } }
   site = Frozen.of(Site { file: text, name: text, age })
-  Results([Find { site, line: 1, written: text, taxon: :genus(text), is_doubtful: false }], [age])
+  find = Find { site, line: 1, written: text, taxon: :genus(text), is_doubtful: false }
+  Results([find], [age], :whole)
 }
 
 // The two are compared apart from their spaces, since those are what lines a table up.
