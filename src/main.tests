@@ -676,19 +676,27 @@ test "CSV doesn't pass on the control characters in a site's name" with scenario
 }
 
 test "the tables match a plain model" (finds: List<(model.Age, archives.Name)>) with scenarios {
-  expect_as_modeled(archives.with_a_site_each(finds))
+  expect_as_modeled(archives.with_a_site_each(finds), each(false, true))
+}
+
+test "by majority, a sure or a doubtful find of each age matches the model" with scenarios {
+  find: (model.Age, archives.Name) = (each(model.Age.all), each(:plain, :queried))
+  expect_as_modeled(archives.with_a_site_each([find]), by_majority: true)
 }
 
 test "archives with faults, circles and several files match the model" (archive: Archive)
     with scenarios {
-  expect_as_modeled(archive)
+  expect_as_modeled(archive, each(false, true))
 }
 
 test "an archive with every kind of line matches the model" with scenarios {
   chain: List<(archives.Genus, archives.Genus)> = [(:cus, :bus), (:aus, :cus)]
   two_circles: List<(archives.Genus, archives.Genus)> = [(:aus, :cus), (:bus, :bus), (:cus, :aus)]
   line_ends = each(archives.LineEnd.all.chunks(3).map(chunk => copy chunk))
-  expect_as_modeled(archives.with_everything(each(chain, two_circles), line_ends))
+  expect_as_modeled(
+    archives.with_everything(each(chain, two_circles), line_ends),
+    each(false, true),
+  )
 }
 
 test "each form of name matches the model, with any sunk genera, taxa and group" (
@@ -696,16 +704,17 @@ test "each form of name matches the model, with any sunk genera, taxa and group"
   sunk: archives.FewRows,
   taxa: archives.Taxa,
 ) with scenarios {
-  expect_as_modeled(archives.with_each_name(renamings, sunk, taxa))
+  expect_as_modeled(archives.with_each_name(renamings, sunk, taxa), each(false, true))
 }
 
-fn expect_as_modeled(archive: Archive) {
+fn expect_as_modeled(archive: Archive, by_majority: Bool) {
   written = archive.write()
-  arguments = "-i i.csv -r r.csv{written.options()} {written.files.keys().join(" ")}"
+  options = written.options() + if by_majority { " --majority" } else { "" }
+  arguments = "-i i.csv -r r.csv{options} {written.files.keys().join(" ")}"
   expected = [
     ("ranges", model.range_rows(written.entries)),
     ("appearances", model.appearance_rows(written.entries)),
-    ("counts", model.count_rows(written.entries)),
+    ("counts", model.count_rows(written.entries, by_majority)),
     ("finds", model.find_rows(written.entries)),
   ]
   with_tool(() => {

@@ -4,6 +4,7 @@
 // Stage 0 is the oldest, and lasts from 40 to 30 million years ago.
 pub table Age | text: Str      | first: Int | last: Int | is_interval: Bool {
   whole       | "Whole"        | 0          | 3         | true
+  regional    | "Regional"     | 0          | 2         | true
   early       | "Early"        | 0          | 1         | true
   one         | "One"          | 0          | 0         | true
   two         | "Two"          | 1          | 1         | true
@@ -30,6 +31,14 @@ fn Age.bounds(self) -> Text { "{start_of(@first)},{start_of(@last + 1)}" }
 
 fn Age.is_inside(self, outer: Age) -> Bool {
   every stage in @first..=@last { outer.first <= stage <= outer.last }
+}
+
+// The stages are all as long, so a majority of the time is a majority of the stages.
+fn Age.counts_in(self, interval: Age, by_majority: Bool) -> Bool {
+  stages = [0, 1, 2, 3].filter(stage => @first <= stage <= @last)
+  held = stages.count(stage => interval.first <= stage <= interval.last)
+  if held == stages.size { return true }
+  by_majority and 2 * held > stages.size and not interval.is_inside(self)
 }
 
 fn intervals() -> List<Age> { Age.all.filter(age => age.is_interval) }
@@ -105,13 +114,13 @@ pub fn appearance_rows(entries: [Entry]) -> List<Text> {
   rows
 }
 
-pub fn count_rows(entries: [Entry]) -> List<Text> {
+pub fn count_rows(entries: [Entry], by_majority: Bool) -> List<Text> {
   intervals().map(interval => {
     var certain = 0, doubtful = 0, range_through = 0
     for genus in genera {
       sure = ages_of(entries, genus, true)
       boundaries = crossed(sure)
-      is_found = sure.any(age => age.is_inside(interval))
+      is_found = sure.any(age => age.counts_in(interval, by_majority))
       lived_through_a_stage = any stage in interval.first..=interval.last {
         boundaries.has(stage) and boundaries.has(stage + 1)
       }
@@ -119,7 +128,8 @@ pub fn count_rows(entries: [Entry]) -> List<Text> {
       crossed_inside = boundaries.any(n => interval.first < n <= interval.last)
 
       if is_found { certain += 1 }
-      if not is_found and ages_of(entries, genus, false).any(age => age.is_inside(interval)) {
+      if not is_found
+          and ages_of(entries, genus, false).any(age => age.counts_in(interval, by_majority)) {
         doubtful += 1
       }
 
