@@ -1,6 +1,6 @@
 #!/bin/sh
 # Runs the built program, $PROGRAM, on an archive of a million finds, with a long chain and a long
-# circle of renamings, and then on some very long lines.
+# circle of renamings, then on the same with --majority, and then on some very long lines.
 set -eu
 
 # Spells a number in letters, since names have no digits. The ending keeps it from naming a family.
@@ -34,6 +34,18 @@ expect_equal "$code" 1
 expect_equal "$(cut -c 1-55 err)" "renamings.csv:100002: circular renaming: Ringaus longus"
 expect_equal "$(grep -m 1 '^Old' out | tr -s ' ')" "Oldeyrfus Stage 0 Stage 199 199 1 200 0 100000 0"
 expect_equal "$(grep '^Stage 100 ' out | tr -s ' ')" "Stage 100 100 99 4001 500 40001"
+
+# Each regional age holds three quarters of one stage, and a quarter of the stage before.
+awk 'BEGIN {
+  for (i = 0; i < 200; i++) print "Regional " i "," 200.25 - i "," 199.25 - i
+}' | cat intervals.csv - > regional.csv
+
+code=0
+timeout 60 "$PROGRAM" -i regional.csv -r renamings.csv -t counts --csv --majority finds.txt \
+  > out 2> err || code=$?
+expect_equal "$code" 1
+expect_equal "$(grep '^Stage 100,' out)" "Stage 100,100,99,4001,500,40001"
+expect_equal "$(grep '^Regional 100,' out)" "Regional 100,100.25,99.25,4001,500,40001"
 
 awk 'BEGIN {
   printf "site A | "; for (i = 0; i < 500000; i++) printf "-"; print ""
