@@ -29,15 +29,31 @@ pub fn count_genera(genera: [Genus], intervals: [Span], share: Share) -> List<Co
   }
 
   claim every at, interval in intervals {
-    result[at].range_through == genera.count(
-      genus => is_surely_found(genus.finds, interval, share) or is_bracketed(genus.finds, interval)
-    )
+    result[at].range_through == genera.count(genus => is_present(genus.finds, interval, share))
   }
 
   var counts = List.filled(intervals.size, Count {})
-  for genus in genera {
+  for done, genus in genera {
+    invariant every at, interval in intervals {
+      counts[at].range_through
+        == genera[..done].count(other => is_present(other.finds, interval, share))
+    }
+
     certain_range = ranges.certain_range(genus.finds)
-    for at, interval in intervals { counts[at].add(genus.finds, certain_range, interval, share) }
+    prove every interval in intervals {
+      is_bracketed(genus.finds, interval)
+        == (certain_range is some(range) and reaches_into(range, interval))
+    }
+
+    spec before = counts
+    for at, interval in intervals {
+      invariant every i in 0..intervals.size {
+        counts[i].range_through
+          == before[i].range_through + Int(i < at and is_present(genus.finds, intervals[i], share))
+      }
+
+      counts[at].add(genus.finds, certain_range, interval, share)
+    }
   }
 
   counts
@@ -79,6 +95,10 @@ spec fn is_surely_found(finds: [Find], interval: Span, share: Share) -> Bool {
 spec fn is_only_doubtfully_found(finds: [Find], interval: Span, share: Share) -> Bool {
   (any find in finds { is_dated_to(find, interval, share) })
     and not is_surely_found(finds, interval, share)
+}
+
+spec fn is_present(finds: [Find], interval: Span, share: Share) -> Bool {
+  is_surely_found(finds, interval, share) or is_bracketed(finds, interval)
 }
 
 // Part of the interval lies between two sure finds.
@@ -143,6 +163,34 @@ pub proof fn broad_sites_change_no_subdivision(
 
 spec fn is_broader(age: Span, interval: Span) -> Bool {
   age.older >= interval.older and age.younger <= interval.younger and age != interval
+}
+
+// One find is never counted as found, surely or doubtfully, in two intervals that share no time.
+pub proof fn a_find_is_not_in_two_times(
+  genus: Genus,
+  intervals: [Span],
+  early: Size,
+  late: Size,
+  share: Share,
+) {
+  require genus.finds.size == 1, early < intervals.size, late < intervals.size
+  require intervals[early].younger >= intervals[late].older
+
+  spec counts = count_genera([genus], intervals, share)
+  claim counts[early].certain
+      + counts[early].doubtful
+      + counts[late].certain
+      + counts[late].doubtful
+    <= 1
+}
+
+pub proof fn majority_never_lowers_a_count(genera: [Genus], intervals: [Span], at: Size) {
+  require at < intervals.size
+
+  spec usual = count_genera(genera, intervals, :whole)[at]
+  spec by_majority = count_genera(genera, intervals, :majority)[at]
+  claim by_majority.certain >= usual.certain
+  claim by_majority.range_through >= usual.range_through
 }
 
 // If `names` lists each genus that has a sure find in an interval once, that's how many are

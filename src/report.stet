@@ -132,6 +132,17 @@ fn Results.table(self, section: Section) -> Table {
   }
 }
 
+// The ranges, their records and the finds are the same, cell for cell, however genera are counted.
+pub proof fn majority_changes_only_the_counts(
+  finds: List<Find>,
+  intervals: List<Interval>,
+  section: Section,
+) {
+  require section is not :counts
+  claim Results(finds, intervals, :majority).table(section)
+    == Results(finds, intervals, :whole).table(section)
+}
+
 pub fn Results.text(self, sections: [Section]) -> Text {
   sections.map(section => "{section.title}\n{@table(section).aligned()}").join("\n")
 }

@@ -12,7 +12,8 @@ pub fn Span.is_within(self, outer: Span) -> Bool {
   @older <= outer.older and @younger >= outer.younger
 }
 
-// Whether more than half of its time is in the other.
+// Whether more than half of its time is in the other. Dates are read from 0 up, so this can't
+// overflow.
 pub fn Span.is_mostly_within(self, other: Span) -> Bool {
   if @younger >= other.older or @older <= other.younger { return false }
   inside = min(@older, other.older) - max(@younger, other.younger)
