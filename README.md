@@ -11,7 +11,7 @@ genera in each interval.
 [test/example.out](test/example.out) is what the first run prints. You can name any number of
 submissions. `--table` prints just one of `ranges`, `appearances`, `counts` or `finds`, which shows
 how each find was resolved, and `--csv` prints that table as CSV. `--within NAME` makes the tables for
-just one group of the taxa.
+just one group of the taxa, and `--majority` counts a site where most of its age lies.
 
 ## What it reads
 
@@ -82,6 +82,15 @@ A site could lie anywhere within its age, so:
   `doubtful` those with only doubtful ones there. `range_through` is the certain ones and any others
   whose certain range reaches into it.
 
+With `--majority`, the counts take a find to be dated within each interval that holds more than half of
+its site's age, measured in time. Exactly half isn't enough, and a range is measured as a whole, from
+its start to its end. So an Edmontonian site (73.5 to 69) counts in the Maastrichtian (72.1 to 66) too.
+It goes with any other option, and changes only the numbers in the counts.
+
+**Even with `--majority`, a site never counts in a subdivision of its own age,** which is any shorter
+interval that lies wholly inside it. A Campanian site (83.6 to 72.1) doesn't count in the Judithian (79.6
+to 73.5), and one dated `Campanian to Maastrichtian` counts in neither stage.
+
 `--within NAME` needs `--taxa`, and NAME has to be a group there. All four tables are then made from the
 finds whose name, after the renamings, is that group or lies below it. The others are passed over in
 silence. Every interval is still listed, and the messages and the exit code are the same as without it.
@@ -101,7 +110,7 @@ and so is that the command ends and doesn't crash.
 | Rule | Proved | Only tested |
 |-|-|-|
 | Doubt | A name with `?` or a quote is never read as sure, and nor is one whose words include another mark listed above. Its find keeps that doubt. Adding or removing doubtful finds never changes a certain range, and none is cited for a certain appearance. | Splitting a name into words and comparing them. Which taxon it names, that a good name is accepted, that an unmarked one is sure, and that other hedges are refused. |
-| Broad ages | Adding or removing a genus's finds from a broad interval changes no count of its subdivisions. | Reading the table of intervals, and working out a header's age from it. |
+| Broad ages | Adding or removing a genus's finds from a broad interval changes no count of its subdivisions, with or without `--majority`. | Reading the table of intervals, and working out a header's age from it. |
 | Renamings | If the table is accepted, every row is obeyed. A find takes the name that its rows lead to, with a species's own row winning at each step. That's never a name that was replaced, and it never counts under a sunk genus. Finds under a species's old and new names are held by the same genus and by no other, whichever files they're in. | Reading the CSV and its names, which tables are refused, and that every file is read with the same table. |
 | Circles | Every circle of genera is found once, with its members in order. So is every circle that has a species's row, with those of its members that have one. Nothing else is found. A species or a genus is left without a name just when its rows lead into one. | Printing the circles that were found, and the names that genus rows add between their members. |
 | Taxa | If the table is accepted, each name has its row's rank and parent, every parent is a listed group, and nothing else is listed. With it, every find is of a listed genus or group, and only listed genera are counted. | Reading the CSV and its names, and which other tables are refused, such as one in which a group is its own ancestor. That `Aus indet.` is read as `Aus sp.` is. |
@@ -110,15 +119,16 @@ and so is that the command ends and doesn't crash.
 | No row of a table is lost | | That an accepted table gives every row, and that a row on several lines is refused. |
 | Ranges | A certain range is exactly the time that lies between sure finds. A possible range is the shortest that takes in every find, and it contains the certain one. | |
 | Records | Each end of a range has records, whose ages give that end. No find that could be cited reaches further, or as far with a closer dating, and all that tie are listed. | |
-| Counts | Each genus is listed once, with just its own finds, each as often as it was given. Each count of those genera is as described above. | The order of the genera and the intervals. |
+| Counts | Each genus is listed once, with just its own finds, each as often as it was given. Each count of those genera is as described above, with or without `--majority`. | The order of the genera and the intervals. |
+| Majority | One find never makes its genus `certain` or `doubtful` in two intervals that share no time. Counting by majority never lowers a `certain` or a `range_through` count. From the same finds, it gives the same cells in the ranges, the appearances and the table of finds. | That the option selects that way of counting, and leaves the finds, the messages and the exit code as they were. |
 
 Putting those results in the right cells, replacing control characters, the options and the exit codes
 are only tested too. That an age starts before it ends is checked as it's read.
 
 The whole command is compared with a plain model, on generated archives that have faulty headers, bad
-names, circles, sunk genera, taxa, a chosen group and several files. Each mark of doubt and each other
-known hedge is tried all through 18 forms of name, and headers are tried with every one or two of a list
-of slips. Tables are generated with stray quotes and line breaks in any row and column, and CSV cells are
-compared with the aligned tables' on generated text. The command is also run on a million finds, which
-takes about 3 seconds and 650 MB, and on a million with 50,000 taxa and 20,000 renamings in long chains,
-which takes about as long.
+names, circles, sunk genera, taxa, a chosen group and several files, with and without `--majority`. Each
+mark of doubt and each other known hedge is tried all through 18 forms of name, and headers are tried
+with every one or two of a list of slips. Tables are generated with stray quotes and line breaks in any
+row and column, and CSV cells are compared with the aligned tables' on generated text. The command is
+also run on a million finds, which takes about 3 seconds and 650 MB with or without `--majority`, and on
+a million with 50,000 taxa and 20,000 renamings in long chains, which takes about as long.
