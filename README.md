@@ -103,32 +103,41 @@ option, a file that can't be read or a mistake in a CSV table, and 3 if the outp
 
 ## What's proved, and what's tested
 
-The proofs cover some of the steps between splitting up the input and laying out the tables, as listed
-below. They take the genus in a name and the dates of a site as given. Reading those is only tested,
-and so is that the command ends and doesn't crash.
+The proofs cover the steps in the middle, from lines and rows that have been read to ranges, records and
+counts. **What comes before and after them is only tested,** for every rule below:
+
+- **Reading:** splitting files into lines and tables into rows, which taxon a name stands for, and which
+  dates a header gives its site. That includes the rule that no row of a table is lost.
+- **Joining the steps:** that each option takes effect, that every file is read with the same tables, and
+  that the finds of all the files reach the results.
+- **Printing:** putting each result in the right cell, the order of the rows, the numbers of finds in the
+  table of ranges, replacing control characters, the messages and the exit codes.
+- That the command ends, and doesn't crash.
 
 | Rule | Proved | Only tested |
 |-|-|-|
-| Doubt | A name with `?` or a quote is never read as sure, and nor is one whose words include another mark listed above. Its find keeps that doubt. Adding or removing doubtful finds never changes a certain range, and none is cited for a certain appearance. | Splitting a name into words and comparing them. Which taxon it names, that a good name is accepted, that an unmarked one is sure, and that other hedges are refused. |
-| Broad ages | Adding or removing a genus's finds from a broad interval changes no count of its subdivisions, with or without `--majority`. | Reading the table of intervals, and working out a header's age from it. |
-| Renamings | If the table is accepted, every row is obeyed. A find takes the name that its rows lead to, with a species's own row winning at each step. That's never a name that was replaced, and it never counts under a sunk genus. Finds under a species's old and new names are held by the same genus and by no other, whichever files they're in. | Reading the CSV and its names, which tables are refused, and that every file is read with the same table. |
-| Circles | Every circle of genera is found once, with its members in order. So is every circle that has a species's row, with those of its members that have one. Nothing else is found. A species or a genus is left without a name just when its rows lead into one. | Printing the circles that were found, and the names that genus rows add between their members. |
-| Taxa | If the table is accepted, each name has its row's rank and parent, every parent is a listed group, and nothing else is listed. With it, every find is of a listed genus or group, and only listed genera are counted. | Reading the CSV and its names, and which other tables are refused, such as one in which a group is its own ancestor. That `Aus indet.` is read as `Aus sp.` is. |
-| One group | A name is accepted just when it's a listed group. The finds that are kept are just those of that group and of names below it. A genus keeps all its finds, in their order, or none. | That the tables are made from those finds, and that the messages don't change. |
-| No find is lost or misplaced | Each line that's read as a name gives either one find or one rejection, and each faulty line gives a rejection. A find has the site of the nearest header above it, with no faulty or commented-out header between. A name in such a place is only left out for a circle, or as the table of taxa requires. Every find is indented, and only blanks and comments stand at the margin between it and its header. | Splitting a file into lines, which headers are good, and which comments and indented lines count as headers. The reasons for rejections, printing them, and putting several files together. |
-| No row of a table is lost | | That an accepted table gives every row, and that a row on several lines is refused. |
+| Doubt | A name with one of the marks above is never read as sure, and its find stays doubtful. Doubtful finds never change a certain range, and are never cited for a certain appearance. | Picking out the marks that are words, such as `cf.`. That a good name is accepted, that an unmarked one is sure, and that other hedges are refused. |
+| Broad ages | Finds that are dated only to a broad interval change no count of its subdivisions, with or without `--majority`. | |
+| Renamings | Every row of an accepted table is obeyed. A species or a genus takes the name that its rows finally lead to, with a species's own row winning at each step. No find counts under a replaced species or a sunk genus. A species's old and new names count under the same genus, and no other. | Which tables are refused. Which finds are taken for higher groups, and so aren't renamed. |
+| Circles | Every circle of renamings is found once, and nothing else is taken for one. A species or a genus is left without a name just when its rows lead into a circle. | That each circle that's found is printed, with the right names. |
+| Taxa | In an accepted table, each name has its row's rank and parent, every parent is a listed group, and nothing else is listed. Every find that's kept is of a listed genus or group, and only listed genera are counted. | That a group can't be its own ancestor, and which other tables are refused. That `Aus indet.` is read as `Aus sp.` is. |
+| `--within` | Any listed group is accepted, and no other name. Just the finds of that group and of the names below it are kept. A genus keeps all its finds or none. | That the messages don't change. |
+| No find is lost | Each line that isn't blank, a comment or a good header is either kept as one find or rejected once. A name that was read, and has a site, is only rejected for a circle or by the table of taxa. | |
+| No find is misplaced | A find has the site of the nearest header above it, and is left out if that header is known to be faulty or commented out. Every find is indented, and only blanks and comments stand at the margin between it and its header. | Telling which headers are good, and which comments and indented lines were meant as headers. Some are missed, as described above. |
 | Ranges | A certain range is exactly the time that lies between sure finds. A possible range is the shortest that takes in every find, and it contains the certain one. | |
 | Records | Each end of a range has records, whose ages give that end. No find that could be cited reaches further, or as far with a closer dating, and all that tie are listed. | |
-| Counts | Each genus is listed once, with just its own finds, each as often as it was given. Each count of those genera is as described above, with or without `--majority`. | The order of the genera and the intervals. |
-| Majority | One find never makes its genus `certain` or `doubtful` in two intervals that share no time. Counting by majority never lowers a `certain` or a `range_through` count. From the same finds, it gives the same cells in the ranges, the appearances and the table of finds. | That the option selects that way of counting, and leaves the finds, the messages and the exit code as they were. |
+| Counts | Each genus is listed once, with all its own finds and no others. Each interval's three counts are as described above, with or without `--majority`. | |
+| `--majority` | One find never makes its genus `certain` or `doubtful` in two intervals that share no time. Counting by majority never lowers a `certain` or a `range_through` count, and changes no other table. | That the option doesn't change which finds are read, the messages or the exit code. |
 
-Putting those results in the right cells, replacing control characters, the options and the exit codes
-are only tested too. That an age starts before it ends is checked as it's read.
+That an interval starts before it ends is checked as it's read.
 
-The whole command is compared with a plain model, on generated archives that have faulty headers, bad
-names, circles, sunk genera, taxa, a chosen group and several files, with and without `--majority`. Each
-mark of doubt and each other known hedge is tried all through 18 forms of name, and headers are tried
-with every one or two of a list of slips. Tables are generated with stray quotes and line breaks in any
-row and column, and CSV cells are compared with the aligned tables' on generated text. The command is
-also run on a million finds, which takes about 3 seconds and 650 MB with or without `--majority`, and on
-a million with 50,000 taxa and 20,000 renamings in long chains, which takes about as long.
+The tests compare the whole command with a plain model, on generated archives that have faulty headers,
+bad names, circles, sunk genera, taxa, a chosen group and several files, with and without `--majority`.
+They try each mark of doubt and each other known hedge all through 18 forms of name, headers with one or
+two common slips, and tables with stray quotes and line breaks in any row and column. They also check
+that CSV and the aligned tables show any text alike.
+
+The command is also run on a million finds, which takes about 3 seconds and 650 MB with or without
+`--majority`, and on a million with 50,000 taxa and 20,000 renamings in long chains, which takes about as
+long. Tied records need more, since all are listed: a million finds from a single stage take about 8
+seconds and 4 GB.
