@@ -53,3 +53,54 @@ Two lines of NOTES.md say a little more than the program does, with little at st
 - A `?` at the start of a cell does get its CSV row quoted in `? Aus bus` and `??Aus`. The cells are right.
 - Intervals' names ignore the amount of space between words, but not whether there is any. `MN4` is
   refused for `MN 4`, and `A - B` is read as a range even if `A-B` is listed.
+
+## 2027-01-09, a second review, at 73265f9
+
+**No bug found** in any range, record, count or exit code. Two messages about faulty tables are slightly
+off. This review looked where the one above didn't, and its eight gaps still stand.
+
+### What was tried
+
+- The circles' messages and the table of finds, against a model written for this review: all 4,096 tables
+  of renamings for three genera and one epithet, and 1,500 with long chains and shuffled, repeated rows.
+  Each circle was printed once, at the right row, with the right names, and cut short at the right place.
+- 30,000 runs with damaged bytes in the submission, and in one of the tables in half of them. None
+  crashed, printed a control character or ragged CSV, or had an exit code that didn't fit its output.
+- Pipes and named pipes that stall for two minutes, non-blocking streams, a terminal, signals while
+  reading and writing, a limit on file size, and files with odd or non-UTF-8 names.
+- Intervals' names with dashes, digits and other scripts, as the ends of ranges; wide characters in the
+  aligned tables; decimal commas; and stray line ends in tables.
+- 4.4 GB of input, 4.8 GB of output, lines of 20 MB, 200,000 columns, 600,000 renamings, and a million
+  finds of few or many genera among up to 10,000 intervals.
+
+### Two slips in messages
+
+In both, the table is rightly refused with exit code 2, and nothing is lost.
+
+1. **A CR in an unquoted cell isn't reported as a row that's not on one line.** NOTES.md calls it a line
+   break, to be reported ahead of any other mistake. So the intervals
+   `name,start_ma,end_ma\nA,3\nB\rC,2,1\n` should be refused at line 3, but are refused at line 2, for
+   its number of cells. Where the CR is the only mistake, the line is right, but the message is `a CR
+   isn't followed by an LF`. The ticket in 4a684d9 asked for the words `one line`, which a quoted CR gets.
+2. **A missing column is always reported at line 1.** Blank lines may come before the headings, so
+   `\n\nname,start\n` should be refused at line 3, where they are.
+
+### For the owner to decide
+
+These were seen with no message and exit code 0, unless one is given.
+
+1. **A capitalized word in parentheses passes for a subgenus, even with `--taxa`.** With `Aus bus` in the
+   Santonian, a Danian `Aus (Reworked)`, `Aus (Misidentified) bus` or `Aus (Maastrichtian)` is a sure
+   Danian find, and gives a certain range of 83.6 to 66. This adds to gap 2 above.
+2. **Boundaries that differ only by rounding can remove a certain range.** If the Maastrichtian ends at 66
+   and the Danian starts at 66.04, a genus that's sure in both has no certain range. Without `--majority`,
+   a Lancian site (69 to 65.99) doesn't count in that Maastrichtian. Should such near misses get a warning?
+3. **The counts are slow for a great many sites of few genera, if there are many intervals.** A million
+   sites, each with one of three genera, take 35 seconds among 1,800 intervals and nearly four minutes
+   among 10,000, though `--table ranges` takes about one second. A likelier archive, with a million finds
+   of tens of thousands of genera at 125,000 sites, takes 5 and 21 seconds.
+4. **A line of nothing but spaces in a table stops the run,** with exit code 2 and `a row has a different
+   number of cells than the header`. An empty line, or a row of blank cells, is passed over.
+5. **Some ordinary ways of writing a mark are refused,** with a message and exit code 1: `Aus bus (s.l.)`,
+   `Aus (s.s.)`, `„Aus“ bus`, `«Aus»` and `Aus (Cus) cf. A. (C.) bus`. README.md lists `s.l.` and quotes
+   without saying which forms are read.
