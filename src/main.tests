@@ -167,6 +167,53 @@ test "a circular renaming is reported, whether or not a find uses it" with scena
 
 const finds_heading: Str = "source,site,age,from,to,written,genus,species,identification\n"
 
+test "a header whose note has swallowed the next header dates no find" with scenarios {
+  input = """
+    site Z | Santonian
+      Cus dus
+    site A | Campanian | barrensite B | Danian
+      Cus dus
+    site C | Danian | Montana | near the Campanian
+      Aus
+    """
+  with_tool(() => {
+    write_file("i.csv", samples.intervals_csv)
+    expect run_command("-i i.csv -t finds --csv", input: input) == CommandResult {
+      exit_code: 1,
+      stdout: finds_heading + """
+        stdin:2,Z,Santonian,86.3,83.6,Cus dus,Cus,dus,sure
+        stdin:6,C,Danian,66,61.6,Aus,Aus,,sure
+
+        """,
+      stderr: """
+        stdin:3: 'Danian' is a second age; write a range as 'OLDER to YOUNGER'
+        stdin:4: left out, as its site is unknown until line 3 is mended
+
+        """,
+    }
+  })
+}
+
+test "a header whose remark has swallowed the next header dates no find" with scenarios {
+  input = """
+    site A | Campanian # barrensite B | Maastrichtian to Danian | Montana
+      Cus dus
+    site Pit #2 | Danian | Montana # Campanian
+      Aus
+    """
+  with_tool(() => {
+    expect run_command("-i i.csv -t finds --csv", input: input) == CommandResult {
+      exit_code: 1,
+      stdout: finds_heading + "stdin:4,Pit #2,Danian,66,61.6,Aus,Aus,,sure\n",
+      stderr: """
+        stdin:1: 'Maastrichtian to Danian' is a second age; write a range as 'OLDER to YOUNGER'
+        stdin:2: left out, as its site is unknown until line 1 is mended
+
+        """,
+    }
+  })
+}
+
 test "a sunk genus takes its finds along, except where a species has its own row" with scenarios {
   rows = """
     old_name,new_name
