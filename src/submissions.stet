@@ -111,6 +111,13 @@ fn read_line(file: Str, raw: Str, scale: Timescale, judge: Judge) -> Line {
   // A line that has a bar, or stands at the margin, always ends the site above it.
   claim if stated.has('|') or is_at_margin(raw) { result is :header(_) | :faulty_header(_) }
 
+  // A good header gives just one age, wherever its remark begins.
+  claim if result is :header(_) {
+    every at, field in raw.trim_prefix("\u{feff}").split('|').list() {
+      at < 2 or not scale.is_age(field.cut('#').0)
+    }
+  }
+
   line = raw.trim_prefix("\u{feff}")  // Files that were joined have these in the middle too.
   (before_comment, comment) = line.cut('#')
   content = unicode.trim(before_comment)

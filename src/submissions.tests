@@ -120,6 +120,48 @@ test "a header with any one or two slips still ends the site above it" {
   expect passed_over == []
 }
 
+// What may follow a header's age, any number of times: a sign, and then some words.
+table Sign | text: Str | is_bar: Bool {
+  bar      | " | "     | true
+  tight    | "|"       | true
+  hash     | " # "     | false
+}
+
+table Words | text: Str              | is_age: Bool {
+  nothing   | ""                     | false
+  place     | "Montana"              | false
+  mention   | "near the Danian"      | false
+  misspelt  | "Danain"               | false
+  interval  | "Danian"               | true
+  the_same  | "CAMPANIAN"            | true
+  range     | "Santonian to  Danian" | true
+}
+
+test "a header dates its finds just if no later bar has an age after it" (
+  notes: List<(Sign, Words)>,
+) {
+  tail = notes.map(((sign, words)) => "{sign.text}{words.text}").join("")
+  submission = submit("site {each("A", "Pit #2", "Danian")} | Campanian{tail}\n  Aus")
+  if notes.first_where(((sign, words)) => sign.is_bar and words.is_age) is some((_, second)) {
+    expect submission.finds == []
+    expect submission.rejections.map(rejection => rejection.reason)
+      == [:second_age(second.text), :below_bad_header(1)]
+  } else {
+    expect submission.finds.map(find => find.site.age.name) == ["Campanian"]
+    expect submission.rejections == []
+  }
+}
+
+test "however a file ends, joining the next one to it gives no find the wrong age" {
+  last_line = each("site A | Campanian", "site A | Campanian | Montana", "  Aus bus", "  ", "")
+    + each("", " | barren", " # barren", " #3", " # barren | flooded", " |", " #")
+  header = each("", "\u{feff}", "  ")
+    + "site {each("B", "Pit #2")} | Danian{each("", " | Montana", " # roughly")}"
+  submission = submit("site Z | Santonian\n{last_line}{header}\n  Cus dus")
+  expect submission.finds.any(find => find.line == 3 and find.site.age.name == "Danian")
+    or submission.rejections.has(Rejection { line: 3, reason: :below_bad_header(2) })
+}
+
 test "an indented name that can't be used loses only its own line" {
   (name, reason) =
     each(("T. rex", Reason.bad_name("T. rex")), ("Ous ous", Reason.circular_name("Ous ous")))
