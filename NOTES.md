@@ -30,6 +30,7 @@
 12. One find is never counted as found in two intervals that share no time.
 13. `--majority` never lowers a `certain` or a `range_through` count.
 14. `--majority` never changes a range or its records.
+15. A header that gives two ages dates no find.
 
 ## Other rules
 
@@ -80,7 +81,8 @@
   - a find or a comment that isn't indented, and whose `#` is followed at once by a digit and later
     by a `|` or an interval's name, as in `Quarry #3 | Jurassic`
 - In a header, a `#` before the first `|` is part of the site's name.
-- A header whose first note is itself an age, as in `site A | Campanian | Maastrichtian`, is refused.
+- A header gets one message. If its keyword, its name or its own age is faulty, that's reported, and not
+  a second age. A second age is refused even if it's the same as the first.
 - A submission's lines may end with LF, CR LF, CR, or a word processor's vertical tab, U+2028 or U+2029.
 - A table's lines end with LF or CR LF. Any of those others in a cell is a line break, and stops the run.
   A row that isn't on one line is reported ahead of any other mistake in its table.

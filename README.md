@@ -42,6 +42,13 @@ left out, and so is each find below it until the next good header. The rule has 
 line that reads as a name is a find, even `Danian`, and `# Pit 5: Danian` is a remark, whatever was
 meant. The finds below those stay with the site above.
 
+**A header gives just one age.** It's faulty if the text after any `|` but its first, up to the next `|`
+or `#` or the line's end, is an age by itself. That holds in its remark too. So
+`site A | Campanian | Montana | Danian` is refused, and so is `site A | Campanian # barrensite B | Danian`,
+which comes of joining a file that has no final line end to another. A note such as `near the Campanian`
+is fine. The rule has a limit: a swallowed header whose age is misspelt goes unnoticed, and its finds
+get the age of the header that swallowed it.
+
 An age is an interval's name, or two joined by a dash or `to`. A find is written as one of these:
 
 | Written | Means |
@@ -124,6 +131,7 @@ counts. **What comes before and after them is only tested,** for every rule belo
 | `--within` | Any listed group is accepted, and no other name. Just the finds of that group and of the names below it are kept. A genus keeps all its finds or none. | That the messages don't change. |
 | No find is lost | Each line that isn't blank, a comment or a good header is either kept as one find or rejected once. A name that was read, and has a site, is only rejected for a circle or by the table of taxa. | |
 | No find is misplaced | A find has the site of the nearest header above it, and is left out if that header is known to be faulty or commented out. Every find is indented, and only blanks and comments stand at the margin between it and its header. | Telling which headers are good, and which comments and indented lines were meant as headers. Some are missed, as described above. |
+| One age | A header that dates a find has no age by itself after any `\|` but its first. | Telling which texts are ages. That a header with other notes is accepted. |
 | Ranges | A certain range is exactly the time that lies between sure finds. A possible range is the shortest that takes in every find, and it contains the certain one. | |
 | Records | Each end of a range has records, whose ages give that end. No find that could be cited reaches further, or as far with a closer dating, and all that tie are listed. | |
 | Counts | Each genus is listed once, with all its own finds and no others. Each interval's three counts are as described above, with or without `--majority`. | |

@@ -326,8 +326,19 @@ fn is_disabled_header(comment: Str, scale: Timescale) -> Bool {
 fn hides_header(remark: Str, is_indented: Bool, scale: Timescale) -> Bool {
   is_numbered = remark.get(0) is some('0'..='9')
   if is_numbered and not is_indented { return has_bar_or_age(remark, scale) }
-  (_, some(fields)) = remark.cut('|') else return false
-  fields.split('|').any(field => scale.is_age(field.cut('#').0))
+  remark.has('|') and first_age(remark.split('|').list()[1..], scale) is not none
+}
+
+// Each field is what follows a bar, and is read up to any '#' in it.
+fn first_age(fields: [Str], scale: Timescale) -> Str? {
+  claim (result is none) == every field in fields { not scale.is_age(field.cut('#').0) }
+
+  for field in fields {
+    text = field.cut('#').0
+    if scale.is_age(text) { return unicode.trim(text) }
+  }
+
+  none
 }
 
 // This takes in "Site:" and "site5", which a good header can't begin with.
@@ -342,10 +353,14 @@ fn after_keyword(text: Str) -> Str? {
 
 // A comment can't begin until after the first bar, since a site may be called "Quarry #3".
 fn parse_header(file: Str, line: Str, scale: Timescale) -> Site {
-  (start, some(rest)) = line.cut('|') else fail Reason.bad_header
+  claim if succeeds {
+    every at, field in line.split('|').list() { at < 2 or not scale.is_age(field.cut('#').0) }
+  }
+
+  fields = line.split('|').list()
+  [start, dating, ..] = fields else fail Reason.bad_header
   name = unicode.words(after_keyword(start) else fail Reason.bad_header).join(" ")
-  fields = rest.cut('#').0.split('|').list()
-  written_age = unicode.trim(fields[0])
+  written_age = unicode.trim(dating.cut('#').0)
   if name.is_empty() or written_age.is_empty() { fail Reason.bad_header }
 
   age = scale.resolve(written_age) catch e {
@@ -355,10 +370,8 @@ fn parse_header(file: Str, line: Str, scale: Timescale) -> Site {
     }
   }
 
-  // Taking "Campanian | Maastrichtian" for an age and a note would date the site too closely.
-  if fields.get(1) is some(note) and scale.is_age(note) {
-    fail Reason.second_age(unicode.trim(note))
-  }
+  // Another age may be the far end of a range, or belong to a header that has been joined on.
+  if first_age(fields[2..], scale) is some(second) { fail Reason.second_age(second) }
 
   Site { file, name, age }
 }
