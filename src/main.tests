@@ -214,6 +214,20 @@ test "a header whose remark has swallowed the next header dates no find" with sc
   })
 }
 
+test "a form feed and U+0085 end a line of a submission" with scenarios {
+  input = "site A | Danian | n\u{c}  Aus\n  Bus # x\u{85}site B | Campanian\u{85}  Cus\n"
+  with_tool(() => {
+    expect run_command("-i i.csv -t finds --csv", input: input) == CommandResult {
+      stdout: finds_heading + """
+        stdin:2,A,Danian,66,61.6,Aus,Aus,,sure
+        stdin:3,A,Danian,66,61.6,Bus,Bus,,sure
+        stdin:5,B,Campanian,83.6,72.1,Cus,Cus,,sure
+
+        """,
+    }
+  })
+}
+
 test "a sunk genus takes its finds along, except where a species has its own row" with scenarios {
   rows = """
     old_name,new_name
@@ -612,6 +626,21 @@ test "ditto marks in either table stop the run, and don't swallow a row" with sc
     expect run_command("-i i.csv -r r.csv example/finds.txt") == CommandResult {
       exit_code: 2,
       stderr: "{file}:3: a quote isn't closed, and a row has to be on one line\n",
+    }
+  })
+}
+
+test "U+0085 or a lone CR in a table stops the run, ahead of any other mistake" with scenarios {
+  (file, text, line) = each(
+    ("r.csv", "old_name,new_name,author\u{85}Aus dus,Xus dus,Smith\u{85}", 1),
+    ("i.csv", "name,start_ma,end_ma\nDanian,66\nUpper\rbed,2,1\n", 3),
+  )
+  input = "site A | Danian\n  Aus dus\n  Xus dus\n"
+  with_tool(() => {
+    write_file(file, text)
+    expect run_command("-i i.csv -r r.csv -t ranges --csv", input: input) == CommandResult {
+      exit_code: 2,
+      stderr: "{file}:{line}: a cell has a line break in it, and a row has to be on one line\n",
     }
   })
 }
