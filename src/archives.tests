@@ -55,6 +55,8 @@ pub table LineEnd | text: Str {
   windows         | "\r\n"
   old_mac         | "\r"
   vertical_tab    | "\u{b}"
+  form_feed       | "\u{c}"
+  next_line       | "\u{85}"
   line_separator  | "\u{2028}"
   paragraph       | "\u{2029}"
 }

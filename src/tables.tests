@@ -76,6 +76,26 @@ fn expect_every_row(notes: [Note], position: Position, line_end: Str) {
   expect mistakes == [] and given == rows
 }
 
+test "any other line end is refused wherever it stands, and ahead of any other mistake" {
+  line_end = each("\r", "\u{b}", "\u{c}", "\u{85}", "\u{2028}", "\u{2029}")
+  lines: List<Text> = [
+    each("a,b,note", "a,wrong,note", "a,b,b"),
+    each("1,2,x", "1", `1,5" long,x`, `"1"x,2,y`),
+    "",
+    `3,4,"Smith, 1900"`,
+  ]
+  for at, line in lines {
+    for cut in 0..=line.size {
+      var damaged = copy lines
+      damaged[at].insert(cut, line_end)
+      expect read_rows(damaged.join("\r\n"), ["a", "b"]) fails TableError {
+        line: at + 1,
+        message: broken,
+      }
+    }
+  }
+}
+
 test "a row on two lines is refused as that, even if it's blank or has the wrong length" {
   row = each(",\"\n\"", "\"\n\"", "1,2,\"\n3,4,\"")
   expect read_rows("a,b\n{row}", ["a", "b"]) fails TableError { line: 2, message: unclosed }
