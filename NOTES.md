@@ -31,6 +31,7 @@
 13. `--majority` never lowers a `certain` or a `range_through` count.
 14. `--majority` never changes a range or its records.
 15. A header that gives two ages dates no find.
+16. No line end, of any kind, hides a find, a header or a table's row.
 
 ## Other rules
 
@@ -83,9 +84,8 @@
 - In a header, a `#` before the first `|` is part of the site's name.
 - A header gets one message. If its keyword, its name or its own age is faulty, that's reported, and not
   a second age. A second age is refused even if it's the same as the first.
-- A submission's lines may end with LF, CR LF, CR, or a word processor's vertical tab, U+2028 or U+2029.
-- A table's lines end with LF or CR LF. Any of those others in a cell is a line break, and stops the run.
-  A row that isn't on one line is reported ahead of any other mistake in its table.
+- The first row that isn't on one line, whether for a line end or for a quote that isn't closed, is
+  reported ahead of any other mistake in its table. A table that isn't UTF-8 is refused before that.
 - A site ends with its file. Sites may share a name, and each keeps its own age.
 - Intervals' names ignore case and spacing. Dates are from 0 up, with at most six decimals. An age
   with a qualifier, such as `late Campanian` or `Campanian?`, is refused unless the table lists it.

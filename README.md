@@ -36,6 +36,10 @@ In every table, **a row has to be on one line.** A cell may be quoted, as in `"S
 that runs over a line break is a mistake in the table, even in a column that isn't read. So write a
 ditto mark as `""""`.
 
+A submission's lines may end with LF, CR LF, CR, a vertical tab, a form feed, U+0085, U+2028 or U+2029,
+and each counts in line numbers. A table's end with LF or CR LF. Any of the others, quoted or not, is a
+line break within a row, and stops the run.
+
 **A find has to be indented,** by white space of any kind. Headers and comments may be indented or not.
 A line at the margin that isn't blank, a comment or a good header is a faulty header. It's reported and
 left out, and so is each find below it until the next good header. The rule has a limit: an indented

@@ -224,7 +224,7 @@ test "a find needs a header" {
 }
 
 test "any line below a header is a find, a header, a comment or a rejection" (line: Text) {
-  if line.chars.any(c => c is '\n' | '\r' | '\u{b}' | '\u{2028}' | '\u{2029}') { return }
+  if line.chars.any(c => c is '\n'..='\r' | '\u{85}' | '\u{2028}' | '\u{2029}') { return }
   submission = submit("site A | Danian\n{line}")
   is_ignored = unicode.trim(line.trim_prefix("\u{feff}").cut('#').0).is_empty()
   is_header = submit("{line}\n  Aus bus").finds.size == 1

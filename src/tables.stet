@@ -27,12 +27,12 @@ pub fn read_rows(text: Str, columns: [Text]) -> List<Row> {
 // CSV lets a cell run over several lines, but such a cell may have swallowed the rows below it.
 // Any other mistake in the line is left for parse_rows.
 fn why_row_runs_on(line: Str) -> Text? {
-  rows = csv.rows(line, ',') catch e {
-    return if e.kind is :unclosed_quote { "a quote isn't closed" } else { none }
+  if has_line_end(line) { return "a cell has a line break in it" }
+  _ = csv.rows(line, ',') catch e {
+    if e.kind is :unclosed_quote { return "a quote isn't closed" }
   }
 
-  is_broken = rows.any(row => row.any(cell => has_line_end(cell)))
-  if is_broken { "a cell has a line break in it" } else { none }
+  none
 }
 
 fn parse_rows(text: Str, columns: [Text]) -> List<Row> {
