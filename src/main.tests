@@ -610,6 +610,19 @@ test "a bad table or a missing file stops the run before any output" with scenar
   })
 }
 
+test "an interval's name with '#' or '|' stops the run, though other cells may have them"
+    with scenarios {
+  name = each("Bed #3", "Bed|3")
+  with_tool(() => {
+    write_file("i.csv", "name,start_ma,end_ma,source\nBed,10,5,log #1 | p. 4\n{name},7,6,log 2\n")
+    expect run_command("-i i.csv -t finds --csv", input: "site A | {name}\n  Aus\n")
+      == CommandResult {
+        exit_code: 2,
+        stderr: "i.csv:3: a header can't give the name '{name}', as it has a '#' or a '|'\n",
+      }
+  })
+}
+
 test "ditto marks in either table stop the run, and don't swallow a row" with scenarios {
   (file, text) = each(
     (
