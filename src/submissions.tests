@@ -1,4 +1,5 @@
 import ./samples
+import ./spans
 
 fn submit(text: Str, taxa: Taxa? = none) -> Submission {
   renamings = Renamings.parse("{samples.renamings_csv}\nOus ous,Ous ous")
@@ -160,6 +161,54 @@ test "however a file ends, joining the next one to it gives no find the wrong ag
   submission = submit("site Z | Santonian\n{last_line}{header}\n  Cus dus")
   expect submission.finds.any(find => find.line == 3 and find.site.age.name == "Danian")
     or submission.rejections.has(Rejection { line: 3, reason: :below_bad_header(2) })
+}
+
+// Lists each name with dates of its own. Returns false if that table is refused.
+fn expect_own_dates(interval_names: [Text]) -> Bool {
+  var rows = "name,start_ma,end_ma\n", text = ""
+  for at, name in interval_names {
+    rows.add("\"{name.replace(`"`, `""`)}\",{at + 1},{at}\n")
+    text.add("site A | {name}\n  Aus\n")
+  }
+
+  scale = Timescale.parse(rows) catch _ { return false }
+  dates = parse("in", text, scale, Renamings.empty(), none).finds
+    .map(find => spans.format_ma(find.span().younger))
+  expect dates == List.filled_by(interval_names.size, at => "{at}")
+  true
+}
+
+test "whatever character is in an interval's name, a header gives that interval's dates" {
+  var refused = ""
+  for code in 0..0x2100 {
+    c = Char.of(u32(code)) else panic("it isn't a surrogate")
+    if not expect_own_dates(["Bed", "Top", "Bed{c}Top"]) { refused.push_char(c) }
+  }
+
+  expect refused == "\n\u{b}\u{c}\r#|\u{85}\u{2028}\u{2029}"
+}
+
+table Joint | text: Str {
+  space     | " "
+  dash      | "-"
+  to        | " to "
+  hash      | " #"
+  bar       | "|"
+}
+
+test "in a table whose names are made of one another, a header gives each its own dates" (
+  joins: List<(u8, Joint, u8)>,
+) {
+  var interval_names: List<Text> = ["Bed", "Top"]
+  for (first, joint, second) in joins.first_items(6) {
+    count = interval_names.size
+    interval_names.push_unique(
+      "{interval_names[first % count]}{joint.text}{interval_names[second % count]}"
+    )
+  }
+
+  expect expect_own_dates(interval_names)
+    == joins.first_items(6).all(((_, joint, _)) => joint is not :hash | :bar)
 }
 
 test "an indented name that can't be used loses only its own line" {
