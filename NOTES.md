@@ -32,6 +32,7 @@
 14. `--majority` never changes a range or its records.
 15. A header that gives two ages dates no find.
 16. No line end, of any kind, hides a find, a header or a table's row.
+17. No interval is accepted under a name that a header would read as another's.
 
 ## Other rules
 

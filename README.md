@@ -16,7 +16,8 @@ just one group of the taxa, and `--majority` counts a site where most of its age
 ## What it reads
 
 - **Intervals** (`-i`): CSV with the columns `name,start_ma,end_ma`, in millions of years ago. An
-  interval is a subdivision of any longer one whose dates contain it.
+  interval is a subdivision of any longer one whose dates contain it. Its name can't have a `#` or a `|`
+  in it, since a header couldn't give it, but other columns may.
 - **Renamings** (`-r`, optional): CSV with the columns `old_name,new_name`, both species or both
   genera. A row such as `Anatosaurus,Edmontosaurus` sinks a genus, and each of its finds keeps its
   epithet and its doubt. Chains are followed to their end, and at each step a species's own row wins

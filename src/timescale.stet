@@ -24,6 +24,10 @@ pub fn Timescale.parse(text: Str) -> Timescale {
   for row in tables.read_rows(text, ["name", "start_ma", "end_ma"]) {
     name = row.cells[0]
     if name.is_empty() { fail row.error("the interval has no name") }
+    if name.has('#') or name.has('|') {
+      fail row.error("a header can't give the name '{name}', as it has a '#' or a '|'")
+    }
+
     older = parse_ma(row, row.cells[1])
     younger = parse_ma(row, row.cells[2])
     if older <= younger { fail row.error("{name} has to start before it ends") }
