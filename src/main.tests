@@ -353,6 +353,18 @@ test "a group that's its own ancestor stops the run" with scenarios {
   })
 }
 
+test "a rank such as 'ichnogenus' stops the run, and doesn't make a group" with scenarios {
+  rank = each("Ichnogenus", "genus.")
+  input = "site A | Danian\n  Aus sp.\n  Skolithos sp.\n"
+  with_tool(() => {
+    write_file("t.csv", "name,rank,parent\nAus,GENUS,\nSkolithos,{rank},\n")
+    expect run_command("-i i.csv --taxa t.csv -t ranges --csv", input: input) == CommandResult {
+      exit_code: 2,
+      stderr: "t.csv:3: Skolithos has the rank '{rank}'; write 'genus' or a group's rank\n",
+    }
+  })
+}
+
 test "a find is within a group by its name after the renamings" with scenarios {
   rows = """
     old_name,new_name
