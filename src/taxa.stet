@@ -29,6 +29,11 @@ fn Taxa.of_rows(rows: [tables.Row]) -> Taxa {
     }
   }
 
+  // A name whose rank speaks of a genus is never taken for a group, whose finds count under none.
+  claim if succeeds {
+    every row in rows { not is_demoted(result.ranks, row) }
+  }
+
   var ranks = Map<Text, Rank>(), parents = Map<Text, Step<Text>>()
   for at, row in rows {
     invariant every done in rows[..at] { has_row(ranks, parents, done) }
@@ -67,6 +72,11 @@ spec fn has_row(ranks: Map<Text, Rank>, parents: Map<Text, Step<Text>>, row: tab
     } else {
       parents.has(name) and parents[name].to == parent
     }
+}
+
+spec fn is_demoted(ranks: Map<Text, Rank>, row: tables.Row) -> Bool {
+  [name, rank, ..] = row.cells else return false
+  rank.lower_ascii().contains("genus") and ranks.get(name) != :genus
 }
 
 fn parse_rank(row: tables.Row) -> Rank {

@@ -14,6 +14,17 @@ test "only the rank 'genus' makes a genus, in any case" {
   expect with_rows("Aus,{each("subgenus", "genus?", "genera", "no rank")},").rank("Aus") == :group
 }
 
+test "a rank with anything before or after 'genus' is refused, ahead of a bad parent above it" {
+  rank = each("", "ichno", "Sub", "form ", "oo-", "?", "(", "é")
+    + each("genus", "GENUS", "geNus")
+    + each("", ".", "?", "es", " group", ")")
+  if rank.equals_no_case_ascii("genus") { return }
+  expect with_rows("Bus,genus,Unlisted\nAus,{rank},") fails tables.TableError {
+    line: 3,
+    message: "Aus has the rank '{rank}'; write 'genus' or a group's rank",
+  }
+}
+
 test "a name has to be one that a find could have" {
   name = each("", "aus", "AUS", "A", "Aus bus", "Aus?", "Aus sp.", "(Aus)", "Aüs", "Probably", "Cf")
   expect with_rows("{name},{each("genus", "clade")},") fails tables.TableError {
