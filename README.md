@@ -24,8 +24,9 @@ just one group of the taxa, and `--majority` counts a site where most of its age
   over its genus's.
 - **Taxa** (`--taxa`, optional): CSV with the columns `name,rank,parent`. A name is one capitalized word,
   listed once. The rank `genus`, in any case, makes a genus, which can't end in -idae, -inae or -aceae.
-  Any other rank makes a group. The parent is blank or a listed group, and no group may be its own
-  ancestor.
+  A rank that has those letters in it but isn't just that word, such as `ichnogenus`, `subgenus` or
+  `genus.`, is a mistake. The rule has a limit: any other rank, even `gneus`, makes a group. The parent is
+  blank or a listed group, and no group may be its own ancestor.
 - **Submissions**: a header for each site, and then an indented line for each find. `#` begins a
   comment.
 
@@ -132,7 +133,7 @@ counts. **What comes before and after them is only tested,** for every rule belo
 | Broad ages | Finds that are dated only to a broad interval change no count of its subdivisions, with or without `--majority`. | |
 | Renamings | Every row of an accepted table is obeyed. A species or a genus takes the name that its rows finally lead to, with a species's own row winning at each step. No find counts under a replaced species or a sunk genus. A species's old and new names count under the same genus, and no other. | Which tables are refused. Which finds are taken for higher groups, and so aren't renamed. |
 | Circles | Every circle of renamings is found once, and nothing else is taken for one. A species or a genus is left without a name just when its rows lead into a circle. | That each circle that's found is printed, with the right names. |
-| Taxa | In an accepted table, each name has its row's rank and parent, every parent is a listed group, and nothing else is listed. Every find that's kept is of a listed genus or group, and only listed genera are counted. | That a group can't be its own ancestor, and which other tables are refused. That `Aus indet.` is read as `Aus sp.` is. |
+| Taxa | In an accepted table, each name has its row's rank and parent, every parent is a listed group, and nothing else is listed. No rank with the letters `genus` in it makes a group. Every find that's kept is of a listed genus or group, and only listed genera are counted. | That a group can't be its own ancestor, and which other tables are refused. That `Aus indet.` is read as `Aus sp.` is. |
 | `--within` | Any listed group is accepted, and no other name. Just the finds of that group and of the names below it are kept. A genus keeps all its finds or none. | That the messages don't change. |
 | No find is lost | Each line that isn't blank, a comment or a good header is either kept as one find or rejected once. A name that was read, and has a site, is only rejected for a circle or by the table of taxa. | |
 | No find is misplaced | A find has the site of the nearest header above it, and is left out if that header is known to be faulty or commented out. Every find is indented, and only blanks and comments stand at the margin between it and its header. | Telling which headers are good, and which comments and indented lines were meant as headers. Some are missed, as described above. |

@@ -87,7 +87,11 @@ fn parse_rank(row: tables.Row) -> Rank {
   }
 
   if rank.is_empty() { fail row.error("{name} has no rank") }
-  if not rank.equals_no_case_ascii("genus") { return :group }
+  if not rank.lower_ascii().contains("genus") { return :group }
+  if not rank.equals_no_case_ascii("genus") {
+    fail row.error("{name} has the rank '{rank}'; write 'genus' or a group's rank")
+  }
+
   if not names.is_genus(name) {
     fail row.error("{name} ends like a family, so it can't be a genus")
   }

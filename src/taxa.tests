@@ -11,7 +11,7 @@ test "a name is matched exactly, and a parent may be listed after its children" 
 
 test "only the rank 'genus' makes a genus, in any case" {
   expect with_rows("Aus,{each("genus", "GENUS", " Genus ")},").rank("Aus") == :genus
-  expect with_rows("Aus,{each("subgenus", "genus?", "genera", "no rank")},").rank("Aus") == :group
+  expect with_rows("Aus,{each("family", "gneus", "genera", "no rank")},").rank("Aus") == :group
 }
 
 test "a rank with anything before or after 'genus' is refused, ahead of a bad parent above it" {
@@ -36,6 +36,8 @@ test "a name has to be one that a find could have" {
 test "each other mistake is reported at its row" {
   (row, message) = each(
     ("Bus, ,Ausia", "Bus has no rank"),
+    ("Bus,subgenus,Ausia", "Bus has the rank 'subgenus'; write 'genus' or a group's rank"),
+    ("Bus,genus?,Ausia", "Bus has the rank 'genus?'; write 'genus' or a group's rank"),
     ("Aus,genus,Ausia", "Aus is listed twice"),
     ("Aus,clade,", "Aus is listed twice"),
     ("Busidae,genus,", "Busidae ends like a family, so it can't be a genus"),
