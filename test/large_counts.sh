@@ -27,3 +27,18 @@ expect_quick_counts() {
 # Each genus is sure in each of 20 stages.
 expect_quick_counts 'print "site " i " | Stage " 900 + i % 20 "\n  " genus[1 + i % 3]' \
   'i >= 900 && i < 920 ? "3,0,3" : "0,0,0"'
+
+# The same ages come in long runs, and only the last site is sure.
+expect_quick_counts \
+  'print "site " i " | Stage " 900 + int(i / 50000) "\n  " genus[1 + i % 3] (i < 999999 ? "?" : "")' \
+  'i >= 900 && i < 919 ? "0,3,0" : i == 919 ? "1,2,1" : "0,0,0"'
+
+# The sites have 400 ages that are written as ranges, and no stage holds most of one.
+expect_quick_counts \
+  'print "site " i " | Stage " 900 + i % 20 " to Stage " 920 + int(i / 20) % 20 "\n  " genus[1 + i % 3]' \
+  '"0,0,0"'
+
+# Every stage has sites. Aus is sure in the first half, and Bus is doubtful in the second.
+expect_quick_counts \
+  'print "site " i " | Stage " i % 1800 "\n  " (i % 1800 < 900 ? "Aus" : "cf. Bus")' \
+  'i < 900 ? "1,0,1" : "0,1,0"'
