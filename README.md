@@ -155,3 +155,7 @@ The command is also run on a million finds, which takes about 3 seconds and 650 
 `--majority`, and on a million with 50,000 taxa and 20,000 renamings in long chains, which takes about as
 long. Tied records need more, since all are listed: a million finds from a single stage take about 8
 seconds and 4 GB.
+
+The counts take time for each interval and each different age of each genus. A million sites of three
+genera, dated among 20 of 1,800 intervals, take about a second, as the ranges do. If nearly every find
+has its own genus or its own range of ages, they take 4 to 7 seconds.

@@ -39,6 +39,7 @@ pub fn count_genera(genera: [Genus], intervals: [Span], share: Share) -> List<Co
         == genera[..done].count(other => is_present(other.finds, interval, share))
     }
 
+    ages = Ages.of(genus.finds)
     certain_range = ranges.certain_range(genus.finds)
     prove every interval in intervals {
       is_bracketed(genus.finds, interval)
@@ -52,21 +53,47 @@ pub fn count_genera(genera: [Genus], intervals: [Span], share: Share) -> List<Co
           == before[i].range_through + Int(i < at and is_present(genus.finds, intervals[i], share))
       }
 
-      counts[at].add(genus.finds, certain_range, interval, share)
+      counts[at].add(ages, certain_range, interval, share)
     }
   }
 
   counts
 }
 
-fn Count.add(edit self, finds: [Find], certain_range: Range?, interval: Span, share: Share) {
-  if finds.any(find => not find.is_doubtful and share.counts_in(find.span(), interval)) {
+// The ages of a genus's finds. Every interval is tried against these, so each is kept just once,
+// however many finds have it.
+data Ages { sure: Set<Span> = Set(), doubtful: Set<Span> = Set() }
+
+fn Ages.of(finds: [Find]) -> Ages {
+  // Each find's age is there, as sure or doubtful as the find is, and no other age is.
+  claim every find in finds {
+    if find.is_doubtful { result.doubtful.has(find.span()) } else { result.sure.has(find.span()) }
+  }
+
+  claim every age in result.sure {
+    any find in finds { not find.is_doubtful and find.span() == age }
+  }
+
+  claim every age in result.doubtful {
+    any find in finds { find.is_doubtful and find.span() == age }
+  }
+
+  var ages = Ages {}
+  for find in finds {
+    if find.is_doubtful { ages.doubtful.add(find.span()) } else { ages.sure.add(find.span()) }
+  }
+
+  ages
+}
+
+fn Count.add(edit self, ages: Ages, certain_range: Range?, interval: Span, share: Share) {
+  if ages.sure.any(age => share.counts_in(age, interval)) {
     @certain += 1
     @range_through += 1
     return
   }
 
-  if finds.any(find => share.counts_in(find.span(), interval)) { @doubtful += 1 }
+  if ages.doubtful.any(age => share.counts_in(age, interval)) { @doubtful += 1 }
   if certain_range is some(range) and reaches_into(range, interval) { @range_through += 1 }
 }
 
