@@ -1,20 +1,11 @@
 # Notes
 
-## Open questions about the spec
-
-- **Should `--majority` count a site in a subdivision of its own age?** Its ticket asks for each interval
-  that holds more than half of the age, but SPEC.md says that a broadly dated site is never assigned to a
-  subdivision (rule 2). Where they clash, rule 2 is kept. So a Campanian site (83.6 to 72.1) doesn't count
-  in the Judithian (79.6 to 73.5), though that's 53% of its age.
-- **Is an age that's written as a range a broad interval, for rule 2?** It's taken for one, as it is without
-  `--majority`, so that only a site's dates matter, and not how they're written. So `Campanian to
-  Maastrichtian` counts in neither stage, though 65% of it is Campanian.
-
 ## Rules that must always hold
 
 1. A doubtful identification never extends a certain range.
 2. A site dated only to a broad interval is never assigned to one of its subdivisions, even with
-   `--majority`.
+   `--majority`, and however much of its age that holds. An age that's written as a range is a broad
+   interval.
 3. Whichever kinds of row apply, a species counts under one genus, which is that of its latest name,
    and never a sunk one.
 4. Every circular renaming is reported, whichever kinds of row it's made of.

@@ -102,7 +102,8 @@ It goes with any other option, and changes only the numbers in the counts.
 
 **Even with `--majority`, a site never counts in a subdivision of its own age,** which is any shorter
 interval that lies wholly inside it. A Campanian site (83.6 to 72.1) doesn't count in the Judithian (79.6
-to 73.5), and one dated `Campanian to Maastrichtian` counts in neither stage.
+to 73.5). An age that's written as a range is a broad interval too, so a site that's dated `Campanian to
+Maastrichtian` counts in neither stage.
 
 `--within NAME` needs `--taxa`, and NAME has to be a group there. All four tables are then made from the
 finds whose name, after the renamings, is that group or lies below it. The others are passed over in
