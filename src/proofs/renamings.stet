@@ -46,7 +46,6 @@ proof fn links_to_drifted(renamings: Renamings, from: Species, times: Int) {
 
   decreases times
 
-  links_to_next(renamings, from)
   if times > 0 and not rows.species.has(from) and rows.next(from) is some(next) {
     links_to_drifted(renamings, next, times - 1)
   }
