@@ -121,7 +121,8 @@ The proofs cover the steps in the middle, from lines and rows that have been rea
 counts. **What comes before and after them is only tested,** for every rule below:
 
 - **Reading:** splitting files into lines and tables into rows, which taxon a name stands for, and which
-  dates a header gives its site. That includes the rule that no row of a table is lost.
+  dates a header gives its site. That includes the rules that no row of a table is lost, that no line end
+  hides a find or a header, and that no interval has a name that a header would read as another's.
 - **Joining the steps:** that each option takes effect, that every file is read with the same tables, and
   that the finds of all the files reach the results.
 - **Printing:** putting each result in the right cell, the order of the rows, the numbers of finds in the
@@ -149,8 +150,10 @@ That an interval starts before it ends is checked as it's read.
 The tests compare the whole command with a plain model, on generated archives that have faulty headers,
 bad names, circles, sunk genera, taxa, a chosen group and several files, with and without `--majority`.
 They try each mark of doubt and each other known hedge all through 18 forms of name, headers with one or
-two common slips, and tables with stray quotes and line breaks in any row and column. They also check
-that CSV and the aligned tables show any text alike.
+two common slips or with any notes and remarks, files that are joined with no line end between them, and
+tables with stray quotes and line breaks in any row and column. They try each character up to U+FFFF as a
+line end, and each below U+2100 in an interval's name. They also check that CSV and the aligned tables
+show any text alike.
 
 The command is also run on a million finds, which takes about 3 seconds and 650 MB with or without
 `--majority`, and on a million with 50,000 taxa and 20,000 renamings in long chains, which takes about as
