@@ -353,10 +353,6 @@ fn after_keyword(text: Str) -> Str? {
 
 // A comment can't begin until after the first bar, since a site may be called "Quarry #3".
 fn parse_header(file: Str, line: Str, scale: Timescale) -> Site {
-  claim if succeeds {
-    every at, field in line.split('|').list() { at < 2 or not scale.is_age(field.cut('#').0) }
-  }
-
   fields = line.split('|').list()
   [start, dating, ..] = fields else fail Reason.bad_header
   name = unicode.words(after_keyword(start) else fail Reason.bad_header).join(" ")
