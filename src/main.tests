@@ -2,27 +2,9 @@
 import csv
 import server/scenarios { CommandResult, run_command, start_command, write_file }
 import ./archives { Archive }
+import ./command/tool { example_finds, example_renamings, example_report, with_tool }
 import ./model
 import ./samples
-
-const example_intervals: Str = embed "../example/intervals.csv"
-const example_renamings: Str = embed "../example/renamings.csv"
-const example_finds: Str = embed "../example/finds.txt"
-const example_report: Str = embed "../test/example.out"
-
-fn with_tool(scene: fn()) {
-  scenarios.run(
-    main,
-    autostart: false,
-    files: [
-      ("i.csv", example_intervals),
-      ("r.csv", example_renamings),
-      ("t.csv", samples.taxa_csv),
-      ("example/finds.txt", example_finds),
-    ],
-    scene,
-  )
-}
 
 test "the example" with scenarios {
   with_tool(() => {
@@ -47,106 +29,6 @@ test "a file that's named twice is read twice" with scenarios {
   })
 }
 
-test "a site doesn't carry over into the next file" with scenarios {
-  with_tool(() => {
-    write_file("more", "  Aus bus\n")
-    expect run_command("-i i.csv -r r.csv example/finds.txt more") == CommandResult {
-      exit_code: 1,
-      stdout: example_report,
-      stderr: "more:1: left out, as it comes before any site's header\n",
-    }
-  })
-}
-
-test "finds below a name at the margin don't take the age of the site above" with scenarios {
-  input = "site A | Campanian\n  Aus bus\n{each("Danian", "Quarry", "Upper bed")}\n  Cus dus\n"
-  with_tool(() => {
-    expect run_command("-i i.csv -t ranges --csv", input: input) == CommandResult {
-      exit_code: 1,
-      stdout: """
-        genus,certain_first,certain_last,certain_from,certain_to,possible_from,possible_to,finds,doubtful
-        Aus,Campanian,Campanian,,,83.6,72.1,1,0
-
-        """,
-      stderr: """
-        stdin:3: a find has to be indented, and a header has to read 'site NAME | AGE'
-        stdin:4: left out, as its site is unknown until line 3 is mended
-
-        """,
-    }
-  })
-}
-
-test "each line of a list at the margin is told to be indented" with scenarios {
-  input = """
-    site A | Campanian
-      Aus bus
-    Upper bed
-      Cus dus
-    site B | Maastrichtian
-    Eus fus
-    Gus sp.
-    site C | Danian
-      Cus dus
-    """
-  with_tool(() => {
-    expect run_command("-i i.csv -t finds --csv", input: input) == CommandResult {
-      exit_code: 1,
-      stdout: """
-        source,site,age,from,to,written,genus,species,identification
-        stdin:2,A,Campanian,83.6,72.1,Aus bus,Aus,bus,sure
-        stdin:9,C,Danian,66,61.6,Cus dus,Cus,dus,sure
-
-        """,
-      stderr: """
-        stdin:3: a find has to be indented, and a header has to read 'site NAME | AGE'
-        stdin:4: left out, as its site is unknown until line 3 is mended
-        stdin:6: a find has to be indented, and a header has to read 'site NAME | AGE'
-        stdin:7: a find has to be indented, and a header has to read 'site NAME | AGE'
-
-        """,
-    }
-  })
-}
-
-test "lines that can't be used are reported, and the rest still count" with scenarios {
-  bad_lines =
-    concat(["  Aus b", [0xff], "s\u{1b}[31m\nsite X | Triassic\n  Aus bus\nsite Y\nT. rex\n"])
-  with_tool(() => {
-    write_file("example/finds.txt", concat([example_finds, bad_lines]))
-    expect run_command("-i i.csv -r r.csv example/finds.txt") == CommandResult {
-      exit_code: 1,
-      stdout: example_report,
-      stderr: """
-        example/finds.txt:14: can't read the name 'Aus b\u{fffd}s\u{fffd}[31m'
-        example/finds.txt:15: 'Triassic' isn't an interval in the table, or a range of two
-        example/finds.txt:16: left out, as its site is unknown until line 15 is mended
-        example/finds.txt:17: a header has to read 'site NAME | AGE'
-        example/finds.txt:18: can't read 'T. rex' as a name or as a site's header
-
-        """,
-    }
-  })
-}
-
-test "an age that could be read in two ways dates no site, even as a note or a remark"
-    with scenarios {
-  (header, message) = each(
-    ("site X | A-B-C", "'A-B-C' could be more than one range of intervals"),
-    ("site X | A | A-B-C", "'A-B-C' is a second age; write a range as 'OLDER to YOUNGER'"),
-    ("Pit #1 | A-B-C", "left out, as what's after '#' may be part of a header"),
-  )
-  with_tool(() => {
-    write_file("i.csv", "name,start_ma,end_ma\nA,9,8\nA-B,8,7\nB-C,7,6\nC,6,5")
-    expect run_command("-i i.csv -t finds --csv", input: "site W | C\n{header}\n  Aus")
-      == CommandResult {
-        exit_code: 1,
-        stdout: "source,site,age,from,to,written,genus,species,identification\n",
-        stderr: "stdin:2: {message}\nstdin:3: left out, as its site is unknown until line 2 is mended\n",
-      }
-  })
-}
-
 test "a circular renaming is reported, whether or not a find uses it" with scenarios {
   (input, left_out) = each(
     ("", ""),
@@ -166,67 +48,6 @@ test "a circular renaming is reported, whether or not a find uses it" with scena
 }
 
 const finds_heading: Str = "source,site,age,from,to,written,genus,species,identification\n"
-
-test "a header whose note has swallowed the next header dates no find" with scenarios {
-  input = """
-    site Z | Santonian
-      Cus dus
-    site A | Campanian | barrensite B | Danian
-      Cus dus
-    site C | Danian | Montana | near the Campanian
-      Aus
-    """
-  with_tool(() => {
-    write_file("i.csv", samples.intervals_csv)
-    expect run_command("-i i.csv -t finds --csv", input: input) == CommandResult {
-      exit_code: 1,
-      stdout: finds_heading + """
-        stdin:2,Z,Santonian,86.3,83.6,Cus dus,Cus,dus,sure
-        stdin:6,C,Danian,66,61.6,Aus,Aus,,sure
-
-        """,
-      stderr: """
-        stdin:3: 'Danian' is a second age; write a range as 'OLDER to YOUNGER'
-        stdin:4: left out, as its site is unknown until line 3 is mended
-
-        """,
-    }
-  })
-}
-
-test "a header whose remark has swallowed the next header dates no find" with scenarios {
-  input = """
-    site A | Campanian # barrensite B | Maastrichtian to Danian | Montana
-      Cus dus
-    site Pit #2 | Danian | Montana # Campanian
-      Aus
-    """
-  with_tool(() => {
-    expect run_command("-i i.csv -t finds --csv", input: input) == CommandResult {
-      exit_code: 1,
-      stdout: finds_heading + "stdin:4,Pit #2,Danian,66,61.6,Aus,Aus,,sure\n",
-      stderr: """
-        stdin:1: 'Maastrichtian to Danian' is a second age; write a range as 'OLDER to YOUNGER'
-        stdin:2: left out, as its site is unknown until line 1 is mended
-
-        """,
-    }
-  })
-}
-
-test "a form feed and U+0085 end a line of a submission" with scenarios {
-  input = "site A | Danian | n\u{c}  Aus\n  Bus # x\u{85}site B | Campanian\u{85}  Cus\n"
-  with_tool(() => {
-    expect run_command("-i i.csv -t finds --csv", input: input) == CommandResult {
-      stdout: finds_heading + """
-        stdin:2,A,Danian,66,61.6,Aus,Aus,,sure
-        stdin:3,A,Danian,66,61.6,Bus,Bus,,sure
-        stdin:5,B,Campanian,83.6,72.1,Cus,Cus,,sure
-
-        """,
-    }
-  })
-}
 
 test "a sunk genus takes its finds along, except where a species has its own row" with scenarios {
   rows = """
