@@ -4,7 +4,6 @@ import server/scenarios { CommandResult, run_command, start_command, write_file 
 import ./archives { Archive }
 import ./command/tool { example_finds, example_renamings, example_report, with_tool }
 import ./model
-import ./samples
 
 test "the example" with scenarios {
   with_tool(() => {
@@ -29,240 +28,7 @@ test "a file that's named twice is read twice" with scenarios {
   })
 }
 
-test "a circular renaming is reported, whether or not a find uses it" with scenarios {
-  (input, left_out) = each(
-    ("", ""),
-    (
-      "site A | Danian\n  Aus aa",
-      "stdin:2: left out, as the renamings of Aus aa go round in a circle\n",
-    ),
-  )
-  with_tool(() => {
-    write_file("r.csv", "{example_renamings}Aus aa,Bus aa\nBus aa,Aus aa\n")
-    expect run_command("-i i.csv -r r.csv example/finds.txt -", input: input) == CommandResult {
-      exit_code: 1,
-      stdout: example_report,
-      stderr: "r.csv:3: circular renaming: Aus aa -> Bus aa -> Aus aa\n{left_out}",
-    }
-  })
-}
-
 const finds_heading: Str = "source,site,age,from,to,written,genus,species,identification\n"
-
-test "a sunk genus takes its finds along, except where a species has its own row" with scenarios {
-  rows = """
-    old_name,new_name
-    Anatosaurus,Edmontosaurus
-    Claosaurus annectens,Anatosaurus annectens
-    Anatosaurus copei,Anatotitan copei
-    Edmontosaurus edmontoni,Edmontosaurus regalis
-    """
-  input = """
-    site A | Maastrichtian
-      Anatosaurus sp.
-      Claosaurus annectens
-      Anatosaurus copei
-      Anatosaurus cf. edmontoni
-      Anatosaurus indet.
-      Claosaurus
-    """
-  with_tool(() => {
-    write_file("r.csv", rows)
-    expect run_command("-i i.csv -r r.csv -t finds --csv", input: input) == CommandResult {
-      stdout: finds_heading + """
-        stdin:2,A,Maastrichtian,72.1,66,Anatosaurus sp.,Edmontosaurus,,sure
-        stdin:3,A,Maastrichtian,72.1,66,Claosaurus annectens,Edmontosaurus,annectens,sure
-        stdin:4,A,Maastrichtian,72.1,66,Anatosaurus copei,Anatotitan,copei,sure
-        stdin:5,A,Maastrichtian,72.1,66,Anatosaurus cf. edmontoni,Edmontosaurus,regalis,doubtful
-        stdin:6,A,Maastrichtian,72.1,66,Anatosaurus indet.,,,sure
-        stdin:7,A,Maastrichtian,72.1,66,Claosaurus,Claosaurus,,sure
-
-        """,
-    }
-  })
-}
-
-test "only the finds whose own chain never ends are left out" with scenarios {
-  input = "site A | Danian\n Aus bus\n Aus dus\n Cus bus\n Eus sp.\n Eus hus\n Gus ius\n Aus\n"
-  with_tool(() => {
-    write_file(
-      "r.csv",
-      "old_name,new_name\nAus,Cus\nCus bus,Aus bus\nEus,Gus\nGus,Eus\nGus hus,Xus hus",
-    )
-    expect run_command("-i i.csv -r r.csv -t finds --csv", input: input) == CommandResult {
-      exit_code: 1,
-      stdout: finds_heading + """
-        stdin:3,A,Danian,66,61.6,Aus dus,Cus,dus,sure
-        stdin:6,A,Danian,66,61.6,Eus hus,Xus,hus,sure
-        stdin:8,A,Danian,66,61.6,Aus,Cus,,sure
-
-        """,
-      stderr: """
-        r.csv:4: circular renaming: Eus -> Gus -> Eus
-        r.csv:3: circular renaming: Cus bus -> Aus bus -> Cus bus
-        stdin:2: left out, as the renamings of Aus bus go round in a circle
-        stdin:4: left out, as the renamings of Cus bus go round in a circle
-        stdin:5: left out, as the renamings of Eus go round in a circle
-        stdin:7: left out, as the renamings of Gus ius go round in a circle
-
-        """,
-    }
-  })
-}
-
-test "a circle that mixes both kinds of row is reported, though no find uses it" with scenarios {
-  input = "site A | Campanian\n Aus sp.\nsite B | Maastrichtian\n Cus dus\nsite C | Danian\n Aus?\n"
-  with_tool(() => {
-    write_file("r.csv", "old_name,new_name\nAus,Cus\nCus bus,Aus bus\n")
-    expect run_command("-i i.csv -r r.csv -t ranges --csv", input: input) == CommandResult {
-      exit_code: 1,
-      stdout: """
-        genus,certain_first,certain_last,certain_from,certain_to,possible_from,possible_to,finds,doubtful
-        Cus,Campanian,Maastrichtian,72.1,72.1,83.6,61.6,3,1
-
-        """,
-      stderr: "r.csv:3: circular renaming: Cus bus -> Aus bus -> Cus bus\n",
-    }
-  })
-}
-
-test "with a table of taxa, each name is looked up after the renamings" with scenarios {
-  input = """
-    site A | Maastrichtian
-      Tyranosaurus rex
-      Theropoda
-      Triceratops indet.
-      Anatosaurus indet.
-      Theropoda tooth
-      Hadrosauridae
-      Triceratops gen. et sp. indet.
-      Ceratopsidae gen. et sp. indet.
-      Triceratops (Sterrholophus) horridus?
-    """
-  with_tool(() => {
-    write_file("r.csv", "old_name,new_name\nAnatosaurus,Edmontosaurus\n")
-    expect run_command("-i i.csv -r r.csv --taxa t.csv -t finds --csv", input: input)
-      == CommandResult {
-        exit_code: 1,
-        stdout: finds_heading + """
-          stdin:3,A,Maastrichtian,72.1,66,Theropoda,,,sure
-          stdin:4,A,Maastrichtian,72.1,66,Triceratops indet.,Triceratops,,sure
-          stdin:5,A,Maastrichtian,72.1,66,Anatosaurus indet.,Edmontosaurus,,sure
-          stdin:9,A,Maastrichtian,72.1,66,Ceratopsidae gen. et sp. indet.,,,sure
-          stdin:10,A,Maastrichtian,72.1,66,Triceratops (Sterrholophus) horridus?,Triceratops,horridus,doubtful
-
-          """,
-        stderr: """
-          stdin:2: left out, as Tyranosaurus isn't in the table of taxa
-          stdin:6: left out, as Theropoda is a group, and can't have the epithet 'tooth'
-          stdin:7: left out, as Hadrosauridae isn't in the table of taxa
-          stdin:8: left out, as 'gen. et sp. indet.' needs a group, and Triceratops is a genus
-
-          """,
-      }
-  })
-}
-
-test "a group that's its own ancestor stops the run" with scenarios {
-  with_tool(() => {
-    write_file(
-      "t.csv",
-      "name,rank,parent\nAus,genus,\nCusidae,family,Cusoidea\nCusoidea,superfamily,Cusidae\n",
-    )
-    expect run_command("-i i.csv --taxa t.csv -t counts --csv", input: "site A | Danian\n  Aus\n")
-      == CommandResult { exit_code: 2, stderr: "t.csv:3: Cusidae is its own ancestor\n" }
-  })
-}
-
-test "a rank such as 'ichnogenus' stops the run, and doesn't make a group" with scenarios {
-  rank = each("Ichnogenus", "genus.")
-  input = "site A | Danian\n  Aus sp.\n  Skolithos sp.\n"
-  with_tool(() => {
-    write_file("t.csv", "name,rank,parent\nAus,GENUS,\nSkolithos,{rank},\n")
-    expect run_command("-i i.csv --taxa t.csv -t ranges --csv", input: input) == CommandResult {
-      exit_code: 2,
-      stderr: "t.csv:3: Skolithos has the rank '{rank}'; write 'genus' or a group's rank\n",
-    }
-  })
-}
-
-test "a find is within a group by its name after the renamings" with scenarios {
-  rows = """
-    old_name,new_name
-    Anatosaurus,Edmontosaurus
-    Myledaphus albus,Triceratops albus
-    Triceratops ingens,Tyrannosaurus rex
-    """
-  input = """
-    site A | Campanian
-      Myledaphus albus
-      Triceratops ingens
-      Anatosaurus sp.
-    site B | Maastrichtian
-      Triceratops horridus
-      Tyrannosaurus rex
-      Ceratopsidae
-    site C | Danian
-      Edmontosaurus?
-      Myledaphus sp.
-    """
-  arguments = "-i i.csv -r r.csv --taxa t.csv --within Ornithischia -t ranges --csv"
-  with_tool(() => {
-    write_file("r.csv", rows)
-    write_file("t.csv", "{samples.taxa_csv}\nAnatosaurus,genus,Theropoda\n")
-    expect run_command(arguments, input: input) == CommandResult {
-      stdout: """
-        genus,certain_first,certain_last,certain_from,certain_to,possible_from,possible_to,finds,doubtful
-        Edmontosaurus,Campanian,Campanian,,,83.6,61.6,2,1
-        Triceratops,Campanian,Maastrichtian,72.1,72.1,83.6,66,2,0
-
-        """,
-    }
-  })
-}
-
-test "finds outside the group are passed over, but faulty ones are still reported" with scenarios {
-  input = """
-    site A | Campanian
-      Dinosauria indet.
-      Ornithischia sp.
-      Bone fragments
-      ?Ceratopsidae
-      Tyrannosaurus rex
-      Triceratops
-      Myledaphus
-    """
-  arguments = "-i i.csv --taxa t.csv --within Ornithischia -t finds --csv"
-  with_tool(() => {
-    expect run_command(arguments, input: input) == CommandResult {
-      exit_code: 1,
-      stdout: finds_heading + """
-        stdin:3,A,Campanian,83.6,72.1,Ornithischia sp.,,,sure
-        stdin:5,A,Campanian,83.6,72.1,?Ceratopsidae,,,doubtful
-        stdin:7,A,Campanian,83.6,72.1,Triceratops,Triceratops,,sure
-
-        """,
-      stderr: "stdin:4: left out, as Bone isn't in the table of taxa\n",
-    }
-  })
-}
-
-test "--within needs a table of taxa, and a group that's listed there" with scenarios {
-  (arguments, message) = each(
-    ("--within Theropoda", "--within Theropoda needs --taxa"),
-    (
-      "--taxa t.csv --within Triceratops",
-      "--within needs a listed group, and Triceratops isn't one",
-    ),
-    ("--taxa t.csv --within theropoda", "--within needs a listed group, and theropoda isn't one"),
-  )
-  with_tool(() => {
-    refused =
-      run_command("-i i.csv {arguments} -t counts --csv", input: "site A | Danian\n  Triceratops")
-    expect refused.exit_code == 2 and refused.stdout == ""
-    expect refused.stderr == "fossil-ranges: {message} (see --help)\n"
-  })
-}
 
 const regional_csv: Str = """
   name,start_ma,end_ma

@@ -61,6 +61,11 @@ pub fn expect_table(
   }
 }
 
+// The command has to stop with just this message and the exit code 2, and print no table.
+pub fn expect_refusal(arguments: Str, message: Str, input: Str = "", files: [(Str, [u8])] = []) {
+  expect run_tool(arguments, input, files) == CommandResult { exit_code: 2, stderr: ended(message) }
+}
+
 fn ended(lines: Str) -> Text {
   if lines.is_empty() { "" } else { "{lines}\n" }
 }
