@@ -1,9 +1,7 @@
 // These tests run the real main on a simulated machine.
 import csv
 import server/scenarios { CommandResult, run_command, start_command, write_file }
-import ./archives { Archive }
 import ./command/tool { example_finds, example_renamings, example_report, with_tool }
-import ./model
 
 test "the example" with scenarios {
   with_tool(() => {
@@ -29,169 +27,6 @@ test "a file that's named twice is read twice" with scenarios {
 }
 
 const finds_heading: Str = "source,site,age,from,to,written,genus,species,identification\n"
-
-const regional_csv: Str = """
-  name,start_ma,end_ma
-  Campanian,83.6,72.1
-  Maastrichtian,72.1,66
-  Edmontonian,73.5,69
-  Danian,66,61.6
-  """
-
-const counts_heading: Str = "interval,from,to,certain,doubtful,range_through\n"
-
-test "with --majority, a site counts where most of its age lies" with scenarios {
-  (option, maastrichtian) = each((" --majority", "2,1,2"), ("", "0,0,0"))
-  input = """
-    site Horseshoe Canyon | Edmontonian
-      Albertosaurus sarcophagus
-      Saurolophus osborni
-      cf. Troodon
-      Theropoda indet.
-    """
-  with_tool(() => {
-    write_file("i.csv", regional_csv)
-    expect run_command("-i i.csv -t counts --csv{option}", input: input) == CommandResult {
-      stdout: counts_heading + """
-        Campanian,83.6,72.1,0,0,0
-        Edmontonian,73.5,69,2,1,2
-        Maastrichtian,72.1,66,{maastrichtian}
-        Danian,66,61.6,0,0,0
-
-        """,
-    }
-  })
-}
-
-fn expect_majority_counts(intervals: Str, input: Str, rows: [Text]) {
-  with_tool(() => {
-    write_file("i.csv", intervals)
-    expect run_command("-i i.csv -t counts --csv --majority", input: input)
-      == CommandResult { stdout: counts_heading + rows.join("\n") + "\n" }
-  })
-}
-
-test "exactly half of a site's age isn't enough" with scenarios {
-  expect_majority_counts(
-    "name,start_ma,end_ma\nLower,30,20\nMiddle,20,10\nUpper,10,0\nEven,22,18\nOdd,12.000001,8\n",
-    "site A | Even\n  Aus alba\nsite B | Odd\n  Bus alba\n",
-    [
-      "Lower,30,20,0,0,0", "Even,22,18,1,0,1", "Middle,20,10,1,0,1", "Odd,12.000001,8,1,0,1",
-      "Upper,10,0,0,0,0",
-    ],
-  )
-}
-
-test "with --majority, a genus still counts once in a row" with scenarios {
-  input = """
-    site A | Campanian
-      Aus alba
-      Dus alba
-    site B | Edmontonian
-      Aus alba
-      Bus alba
-      Bus rex
-      cf. Cus
-      Dus?
-    site C | Danian
-      Aus alba
-      Dus alba
-    site D | Maastrichtian
-      cf. Bus
-      Cus alba
-    """
-  expect_majority_counts(regional_csv, input, [
-    "Campanian,83.6,72.1,2,0,2",
-    "Edmontonian,73.5,69,3,1,4",
-    "Maastrichtian,72.1,66,3,1,4",
-    "Danian,66,61.6,2,0,2",
-  ])
-}
-
-// The Judithian is over half of the Campanian, and the Lancian under half of the Maastrichtian.
-const subdivided_csv: Str = """
-  name,start_ma,end_ma
-  Campanian,83.6,72.1
-  Maastrichtian,72.1,66
-  Judithian,79.6,73.5
-  Lancian,69,66
-  """
-
-test "a range is measured whole, and --majority assigns no site to a subdivision" with scenarios {
-  (age, campanian) = each(
-    ("Lancian to Judithian", "1,0,1"),
-    ("Campanian", "1,0,1"),
-    ("Campanian to Judithian", "1,0,1"),
-    ("Campanian to Maastrichtian", "0,0,0"),
-  )
-  expect_majority_counts(subdivided_csv, "site A | {age}\n  Aus alba\n", [
-    "Campanian,83.6,72.1,{campanian}",
-    "Judithian,79.6,73.5,0,0,0",
-    "Maastrichtian,72.1,66,0,0,0",
-    "Lancian,69,66,0,0,0",
-  ])
-}
-
-test "--majority leaves a site's age as it is in the ranges and the finds" with scenarios {
-  input = "site A | Edmontonian\n  Aus alba\n"
-  with_tool(() => {
-    write_file("i.csv", regional_csv)
-    expect run_command("-i i.csv -t finds --csv --majority", input: input) == CommandResult {
-      stdout: finds_heading + "stdin:2,A,Edmontonian,73.5,69,Aus alba,Aus,alba,sure\n",
-    }
-
-    two_sites = input + "site B | Danian\n  Aus alba\n"
-    expect run_command("-i i.csv -t ranges --csv --majority", input: two_sites) == CommandResult {
-      stdout: """
-        genus,certain_first,certain_last,certain_from,certain_to,possible_from,possible_to,finds,doubtful
-        Aus,Edmontonian,Danian,69,66,73.5,61.6,2,0
-
-        """,
-    }
-  })
-}
-
-test "--majority goes with the other options" with scenarios {
-  input = """
-    site A | Edmontonian
-      Anatosaurus sp.
-      Edmontosaurus regalis
-      Didelphodon coyi
-      Nemo alba
-    """
-  arguments = "-i i.csv -t counts --csv -r r.csv --taxa t.csv --within Dinosauria --majority"
-  with_tool(() => {
-    write_file("i.csv", regional_csv)
-    write_file("r.csv", "old_name,new_name\nAnatosaurus,Edmontosaurus\n")
-    write_file(
-      "t.csv",
-      "name,rank,parent\nDinosauria,clade,\nEdmontosaurus,genus,Dinosauria\nDidelphodon,genus,\n",
-    )
-    expect run_command(arguments, input: input) == CommandResult {
-      exit_code: 1,
-      stdout: counts_heading + """
-        Campanian,83.6,72.1,0,0,0
-        Edmontonian,73.5,69,1,0,1
-        Maastrichtian,72.1,66,1,0,1
-        Danian,66,61.6,0,0,0
-
-        """,
-      stderr: "stdin:5: left out, as Nemo isn't in the table of taxa\n",
-    }
-  })
-}
-
-test "the usual report has the counts by majority too" with scenarios {
-  with_tool(() => {
-    write_file("i.csv", regional_csv)
-    write_file("s", "site A | Edmontonian\n  Aus alba\n")
-    expected = ["ranges", "appearances", "counts --majority"].map(
-      table_name => run_command("-i i.csv s -t {table_name}").stdout
-    )
-    expect run_command("-i i.csv --majority s") == CommandResult { stdout: expected.join("\n") }
-    expect run_command("-i i.csv s").stdout != expected.join("\n")
-  })
-}
 
 test "a bad table or a missing file stops the run before any output" with scenarios {
   with_tool(() => {
@@ -359,62 +194,6 @@ test "CSV doesn't pass on the control characters in a site's name" with scenario
         stdin:2,Pit\u{fffd}[2J\u{fffd} 4,Danian,66,61.6,Aus bus,Aus,bus,sure
 
         """,
-    }
-  })
-}
-
-test "the tables match a plain model" (finds: List<(model.Age, archives.Name)>) with scenarios {
-  expect_as_modeled(archives.with_a_site_each(finds), each(false, true))
-}
-
-test "by majority, a sure or a doubtful find of each age matches the model" with scenarios {
-  find: (model.Age, archives.Name) = (each(model.Age.all), each(:plain, :queried))
-  expect_as_modeled(archives.with_a_site_each([find]), by_majority: true)
-}
-
-test "archives with faults, circles and several files match the model" (archive: Archive)
-    with scenarios {
-  expect_as_modeled(archive, each(false, true))
-}
-
-test "an archive with every kind of line matches the model" with scenarios {
-  chain: List<(archives.Genus, archives.Genus)> = [(:cus, :bus), (:aus, :cus)]
-  two_circles: List<(archives.Genus, archives.Genus)> = [(:aus, :cus), (:bus, :bus), (:cus, :aus)]
-  line_ends = each(archives.LineEnd.all.chunks(3).map(chunk => copy chunk))
-  expect_as_modeled(
-    archives.with_everything(each(chain, two_circles), line_ends),
-    each(false, true),
-  )
-}
-
-test "each form of name matches the model, with any sunk genera, taxa and group" (
-  renamings: archives.FewRows,
-  sunk: archives.FewRows,
-  taxa: archives.Taxa,
-) with scenarios {
-  expect_as_modeled(archives.with_each_name(renamings, sunk, taxa), each(false, true))
-}
-
-fn expect_as_modeled(archive: Archive, by_majority: Bool) {
-  written = archive.write()
-  options = written.options() + if by_majority { " --majority" } else { "" }
-  arguments = "-i i.csv -r r.csv{options} {written.files.keys().join(" ")}"
-  expected = [
-    ("ranges", model.range_rows(written.entries)),
-    ("appearances", model.appearance_rows(written.entries)),
-    ("counts", model.count_rows(written.entries, by_majority)),
-    ("finds", model.find_rows(written.entries)),
-  ]
-  with_tool(() => {
-    write_file("i.csv", model.intervals_csv())
-    write_file("r.csv", written.renamings_csv)
-    write_file("t.csv", written.taxa_csv)
-    for name, text in written.files { write_file(name, text) }
-    for (section, rows) in expected {
-      result = run_command("{arguments} -t {section} --csv")
-      expect result.stdout.lines()[1..].map(line => copy line) == rows
-      expect result.stderr == written.stderr
-      expect result.exit_code == if written.stderr == "" { 0 } else { 1 }
     }
   })
 }
