@@ -37,7 +37,7 @@ pub fn run_tool(arguments: Str, input: Str = "", files: [(Str, [u8])] = []) -> C
 
 pub type Table = ranges | appearances | counts | finds
 
-table heading(shown: Table) -> Str {
+pub table heading(shown: Table) -> Str {
   :ranges      => "genus,certain_first,certain_last,certain_from,certain_to,possible_from,possible_to,finds,doubtful"
   :appearances => "genus,appearance,age,from,to,site,written,source"
   :counts      => "interval,from,to,certain,doubtful,range_through"
