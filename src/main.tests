@@ -17,6 +17,20 @@ test "a file that's named twice is read twice" with scenarios {
   ])
 }
 
+test "files and standard input are read in turn, and each starts with no site" with scenarios {
+  expect_table(
+    :ranges,
+    input: "site C | Maastrichtian\n  Aus\n",
+    rows: "Aus,Campanian,Maastrichtian,72.1,72.1,83.6,61.6,4,1",
+    messages: "b.txt:1: left out, as it comes before any site's header",
+    options: "a.txt b.txt - a.txt",
+    files: [
+      ("a.txt", "site A | Campanian\n  Aus\n"),
+      ("b.txt", "  Aus\nsite B | Danian\n  Aus?\n"),
+    ],
+  )
+}
+
 test "an option that's given twice is refused, so that no table is passed over" with scenarios {
   arguments = each(
     "-r r.csv -r more.csv",

@@ -124,3 +124,67 @@ test "a form feed and U+0085 end a line of a submission" with scenarios {
     """
   expect_table(:finds, input, rows)
 }
+
+test "a line that may be a header ends its site, and other remarks and bad names don't"
+    with scenarios {
+  input = """
+    site A | Campanian
+    # site was flooded
+      Aus bus #12 | worn
+    # site B | Danian
+      Bus
+    site C | Maastrichtian
+      T. rex
+      Cus
+    Quarry #3 | Jurassic
+      Dus
+    site E | Danian
+      Eus
+      Pit 5: Campanian
+      Fus
+    site G | Danian
+      Gus # wornsite H | Campanian
+      Hus
+    """
+  rows = """
+    stdin:3,A,Campanian,83.6,72.1,Aus bus,Aus,bus,sure
+    stdin:8,C,Maastrichtian,72.1,66,Cus,Cus,,sure
+    stdin:12,E,Danian,66,61.6,Eus,Eus,,sure
+    """
+  messages = """
+    stdin:5: left out, as its site is unknown until line 4 is mended
+    stdin:7: can't read the name 'T. rex'
+    stdin:9: left out, as what's after '#' may be part of a header
+    stdin:10: left out, as its site is unknown until line 9 is mended
+    stdin:13: can't read 'Pit 5: Campanian' as a name or as a site's header
+    stdin:14: left out, as its site is unknown until line 13 is mended
+    stdin:16: left out, as what's after '#' may be part of a header
+    stdin:17: left out, as its site is unknown until line 16 is mended
+    """
+  expect_table(:finds, input, rows, messages)
+}
+
+test "an interval's name ignores the amount of spacing, but not whether there is any"
+    with scenarios {
+  intervals = "name,start_ma,end_ma\nA,9,8\nB,8,7\nA-B,5,4\nMN 4,2,1\n"
+  input = """
+    site W | A - B
+      Aus
+    site X | a-b
+      Aus
+    site Y | MN4
+      Aus
+    site Z | mn   4
+      Aus
+    """
+  rows = """
+    stdin:2,W,A to B,9,7,Aus,Aus,,sure
+    stdin:4,X,A-B,5,4,Aus,Aus,,sure
+    stdin:8,Z,MN 4,2,1,Aus,Aus,,sure
+    """
+  messages = """
+    stdin:5: 'MN4' isn't an interval in the table, or a range of two
+    stdin:6: left out, as its site is unknown until line 5 is mended
+    """
+  expect_table(:finds, input, rows, messages, files: [("i.csv", intervals)])
+}
