@@ -3,10 +3,7 @@
 # circle of renamings, then on the same with --majority, and then on some very long lines.
 set -eu
 
-# Spells a number in letters, since names have no digits. The ending keeps it from naming a family.
-word='function word(n,  s) { s = ""; do { s = s sprintf("%c", 97 + n % 26); n = int(n / 26) } while (n); return s "us" }'
-
-expect_equal() { [ "$1" = "$2" ] || { echo "expected '$2', but got '$1'"; exit 1; }; }
+. "$(dirname "$0")/helpers.sh"
 
 awk 'BEGIN {
   print "name,start_ma,end_ma"
