@@ -1,11 +1,9 @@
-import ./finds { Site }
+import ./sample_finds { sure }
 
 // Has the text in every cell that comes from the input.
 fn results_with(text: Str) -> Results {
-  age = Interval { name: text, span: Span { older: 2, younger: 1 } }
-  site = Frozen.of(Site { file: text, name: text, age })
-  find = Find { site, line: 1, written: text, taxon: :genus(text), is_doubtful: false }
-  Results([find], [age], :whole)
+  find = sure(2, 1, text: text)
+  Results([find], [find.site.age], :whole)
 }
 
 // The two are compared apart from their spaces, since those are what lines a table up.
