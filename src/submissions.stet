@@ -1,63 +1,15 @@
 // Reads contributors' files, in which each site's header is followed by what was found there.
-import unicode
 import ./finds { Find, Site }
 import ./line_ends { with_plain_line_ends }
-import ./names { Identification, Judge, Species, Taxon }
+import ./lines { Line, is_at_margin, read_line }
+import ./names { Judge, Species, Taxon }
 import ./ranges
+import ./rejections { Reason, Rejection }
 import ./renamings { Renamings, a_species_ends_where_its_rows_do, linked_names_end_together }
 import ./taxa { Rank, Taxa }
 import ./timescale { Timescale }
 
-// A line that was left out, and why.
-pub data Rejection { line: Int, reason: Reason }
-
-pub type Reason =
-  | bad_header
-  | hidden_header
-  | not_indented
-  | unknown_age(Text)
-  | ambiguous_age(Text)
-  | second_age(Text)
-  | bad_name(Text)
-  | bad_name_or_header(Text)
-  | no_header
-  | below_bad_header(line: Int)
-  | circular_name(Text)
-  | unlisted(Text)
-  | group_with_epithet(Species)
-  | genus_as_group(Text)
-
-pub fn Reason.message(self) -> Text {
-  match self {
-    :bad_header => "a header has to read 'site NAME | AGE'"
-    :hidden_header => "left out, as what's after '#' may be part of a header"
-    :not_indented => "a find has to be indented, and a header has to read 'site NAME | AGE'"
-    :unknown_age(age) => "'{age}' isn't an interval in the table, or a range of two"
-    :ambiguous_age(age) => "'{age}' could be more than one range of intervals"
-    :second_age(age) => "'{age}' is a second age; write a range as 'OLDER to YOUNGER'"
-    :bad_name(written) => "can't read the name '{written}'"
-    :bad_name_or_header(written) => "can't read '{written}' as a name or as a site's header"
-    :no_header => "left out, as it comes before any site's header"
-    :below_bad_header(line) => "left out, as its site is unknown until line {line} is mended"
-    :circular_name(name) => "left out, as the renamings of {name} go round in a circle"
-    :unlisted(name) => "left out, as {name} isn't in the table of taxa"
-    :group_with_epithet(species) =>
-      "left out, as {species.genus} is a group, and can't have the epithet '{species.epithet}'"
-    :genus_as_group(name) =>
-      "left out, as 'gen. et sp. indet.' needs a group, and {name} is a genus"
-  }
-}
-
 pub data Submission { finds: List<Find> = [], rejections: List<Rejection> = [] }
-
-// What a line says by itself, whatever is above it.
-type Line =
-  | blank
-  | header(Frozen<Site>)
-  | disabled_header
-  | faulty_header(Reason)  // This is any line that may have been meant as a header.
-  | name(written: Text, found: Identification)
-  | faulty_name(Text)
 
 // The site that the next find belongs to.
 type Heading = missing | unusable(line: Int) | site(Frozen<Site>)
@@ -93,59 +45,6 @@ pub fn parse(
 
 fn judge_for(taxa: Taxa?) -> Judge {
   if taxa is none { :by_form } else { :by_table }
-}
-
-spec fn is_at_margin(raw: Str) -> Bool {
-  line = raw.trim_prefix("\u{feff}")
-  is_blank_or_comment = unicode.trim(line.cut('#').0).is_empty()
-  not is_blank_or_comment and line.chars.first() is some(c) and not c.is_space()
-}
-
-fn read_line(file: Str, raw: Str, scale: Timescale, judge: Judge) -> Line {
-  spec stated = unicode.trim(raw.trim_prefix("\u{feff}").cut('#').0)
-
-  // Only an empty line or a comment is passed over, and a name is all that's before the comment.
-  claim (result is :blank | :disabled_header) == stated.is_empty()
-  claim if result is :name(_, found) { names.parse(stated, judge) == found }
-
-  // A line that has a bar, or stands at the margin, always ends the site above it.
-  claim if stated.has('|') or is_at_margin(raw) { result is :header(_) | :faulty_header(_) }
-
-  // A good header gives just one age, wherever its remark begins.
-  claim if result is :header(_) {
-    every at, field in raw.trim_prefix("\u{feff}").split('|').list() {
-      at < 2 or not scale.is_age(field.cut('#').0)
-    }
-  }
-
-  line = raw.trim_prefix("\u{feff}")  // Files that were joined have these in the middle too.
-  (before_comment, comment) = line.cut('#')
-  content = unicode.trim(before_comment)
-  remark = comment else ""
-  is_indented = line.chars.first() is some(c) and c.is_space()
-  has_hidden_header = hides_header(remark, is_indented, scale)
-  if content.is_empty() {
-    return if has_hidden_header or is_disabled_header(remark, scale) {
-      :disabled_header
-    } else {
-      :blank
-    }
-  }
-
-  // Either sign is enough, so that a header with one slip in it is still known for one.
-  if content.has('|') or starts_with_keyword(content) {
-    site = parse_header(file, line, scale) catch reason { return :faulty_header(reason) }
-    return :header(Frozen.of(site))
-  }
-
-  if has_hidden_header { return :faulty_header(:hidden_header) }
-  if names.parse(content, judge) is some(found) {
-    if not is_indented { return :faulty_header(:not_indented) }
-    return :name(unicode.words(content).join(" "), found)
-  }
-
-  if is_indented and not has_bar_or_age(line, scale) { return :faulty_name(content) }
-  :faulty_header(:bad_name_or_header(content))
 }
 
 // Gives each name its site and its latest genus, or says why it's left out.
@@ -312,64 +211,6 @@ fn Heading.usable_site(self) -> Frozen<Site> {
     :missing => fail Reason.no_header
     :unusable(line) => fail Reason.below_bad_header(line)
   }
-}
-
-fn has_bar_or_age(text: Str, scale: Timescale) -> Bool { text.has('|') or scale.is_named_in(text) }
-
-// A header that has been commented out still ends the site above it.
-fn is_disabled_header(comment: Str, scale: Timescale) -> Bool {
-  text = unicode.trim_where(comment, c => c == '#' or c.is_space())
-  starts_with_keyword(text) and has_bar_or_age(text, scale)
-}
-
-// "Quarry #3 | Campanian" only lacks its keyword, and mustn't be read as a genus and a remark.
-fn hides_header(remark: Str, is_indented: Bool, scale: Timescale) -> Bool {
-  is_numbered = remark.get(0) is some('0'..='9')
-  if is_numbered and not is_indented { return has_bar_or_age(remark, scale) }
-  remark.has('|') and first_age(remark.split('|').list()[1..], scale) is not none
-}
-
-// Each field is what follows a bar, and is read up to any '#' in it.
-fn first_age(fields: [Str], scale: Timescale) -> Str? {
-  claim (result is none) == every field in fields { not scale.is_age(field.cut('#').0) }
-
-  for field in fields {
-    text = field.cut('#').0
-    if scale.is_age(text) { return unicode.trim(text) }
-  }
-
-  none
-}
-
-// This takes in "Site:" and "site5", which a good header can't begin with.
-fn starts_with_keyword(text: Str) -> Bool {
-  unicode.split_prefix_where(text, c => unicode.is_letter(c)).0.equals_no_case_ascii("site")
-}
-
-fn after_keyword(text: Str) -> Str? {
-  (keyword, rest) = unicode.split_prefix_where(unicode.trim(text), c => not c.is_space())
-  if keyword.equals_no_case_ascii("site") { rest } else { none }
-}
-
-// A comment can't begin until after the first bar, since a site may be called "Quarry #3".
-fn parse_header(file: Str, line: Str, scale: Timescale) -> Site {
-  fields = line.split('|').list()
-  [start, dating, ..] = fields else fail Reason.bad_header
-  name = unicode.words(after_keyword(start) else fail Reason.bad_header).join(" ")
-  written_age = unicode.trim(dating.cut('#').0)
-  if name.is_empty() or written_age.is_empty() { fail Reason.bad_header }
-
-  age = scale.resolve(written_age) catch e {
-    match e {
-      :unknown => fail Reason.unknown_age(written_age)
-      :ambiguous => fail Reason.ambiguous_age(written_age)
-    }
-  }
-
-  // Another age may be the far end of a range, or belong to a header that has been joined on.
-  if first_age(fields[2..], scale) is some(second) { fail Reason.second_age(second) }
-
-  Site { file, name, age }
 }
 
 fn counted_taxon(taxon: Taxon, renamings: Renamings, taxa: Taxa?) -> Taxon {
