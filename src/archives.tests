@@ -40,7 +40,7 @@ pub table Fault | text: Str            | message: Str {
 // Lines that give no find, and leave the site as it was.
 pub table Aside | text: Str            | message: Str {
   empty         | " "                  | ""
-  comment       | "# site was flooded" | ""
+  remark        | "# site was flooded" | ""
   bad_name      | "\tA. aa  # worn"    | "can't read the name 'A. aa'"
 }
 

@@ -1,4 +1,5 @@
-// Tells what one line of a submission is, whatever is above it.
+// Tells what one line of a submission is, whatever is above it. A line's remark is the text after
+// its first '#', and its content is the text before that.
 import unicode
 import ./finds { Site }
 import ./names { Identification, Judge }
@@ -6,23 +7,19 @@ import ./rejections { Reason }
 import ./timescale { Timescale }
 
 pub type Line =
-  | blank
+  | blank  // It's empty, or only has a remark.
   | header(Frozen<Site>)
-  | disabled_header
-  | faulty_header(Reason)  // This is any line that may have been meant as a header.
+  | disabled_header        // It only has a remark, which may be a header that was commented out.
+  | faulty_header(Reason)  // This is any other line that may have been meant as a header.
   | name(written: Text, found: Identification)
   | faulty_name(Text)
 
-pub spec fn is_at_margin(raw: Str) -> Bool {
-  line = raw.trim_prefix("\u{feff}")
-  is_blank_or_comment = unicode.trim(line.cut('#').0).is_empty()
-  not is_blank_or_comment and line.chars.first() is some(c) and not c.is_space()
-}
-
+// A header that's missed gives its finds the age of the site above, with no message. A find that's
+// taken for a header only gets some finds reported. So the signs of a header are tried first.
 pub fn read_line(file: Str, raw: Str, scale: Timescale, judge: Judge) -> Line {
   spec stated = unicode.trim(raw.trim_prefix("\u{feff}").cut('#').0)
 
-  // Only an empty line or a comment is passed over, and a name is all that's before the comment.
+  // Only a line with no content is passed over, and a name is all that's before the remark.
   claim (result is :blank | :disabled_header) == stated.is_empty()
   claim if result is :name(_, found) { names.parse(stated, judge) == found }
 
@@ -37,78 +34,48 @@ pub fn read_line(file: Str, raw: Str, scale: Timescale, judge: Judge) -> Line {
   }
 
   line = raw.trim_prefix("\u{feff}")  // Files that were joined have these in the middle too.
-  (before_comment, comment) = line.cut('#')
-  content = unicode.trim(before_comment)
-  remark = comment else ""
+  (before_remark, after_hash) = line.cut('#')
+  content = unicode.trim(before_remark)
+  remark = after_hash else ""
   is_indented = line.chars.first() is some(c) and c.is_space()
-  has_hidden_header = hides_header(remark, is_indented, scale)
+
   if content.is_empty() {
-    return if has_hidden_header or is_disabled_header(remark, scale) {
-      :disabled_header
-    } else {
-      :blank
-    }
+    is_disabled = is_whole_header(remark, scale) or is_end_of_header(remark, is_indented, scale)
+    return if is_disabled { :disabled_header } else { :blank }
   }
 
-  // Either sign is enough, so that a header with one slip in it is still known for one.
+  // Either sign is enough, so that a header with one slip in it is still known for one. This comes
+  // before the remark is looked at, since "site Quarry #3 | Campanian" is a good header.
   if content.has('|') or starts_with_keyword(content) {
     site = parse_header(file, line, scale) catch reason { return :faulty_header(reason) }
     return :header(Frozen.of(site))
   }
 
-  if has_hidden_header { return :faulty_header(:hidden_header) }
+  // This comes before the name is read, or "Quarry #3 | Campanian" would give the genus Quarry.
+  if is_end_of_header(remark, is_indented, scale) { return :faulty_header(:hidden_header) }
+
+  // A name at the margin may be a place or an age, as "Upper bed" and "Danian" are.
   if names.parse(content, judge) is some(found) {
     if not is_indented { return :faulty_header(:not_indented) }
     return :name(unicode.words(content).join(" "), found)
   }
 
+  // The weakest signs come last, since a good find may have a bar or an age in its remark.
   if is_indented and not has_bar_or_age(line, scale) { return :faulty_name(content) }
   :faulty_header(:bad_name_or_header(content))
 }
 
-fn has_bar_or_age(text: Str, scale: Timescale) -> Bool { text.has('|') or scale.is_named_in(text) }
-
-// A header that has been commented out still ends the site above it.
-fn is_disabled_header(comment: Str, scale: Timescale) -> Bool {
-  text = unicode.trim_where(comment, c => c == '#' or c.is_space())
-  starts_with_keyword(text) and has_bar_or_age(text, scale)
+pub spec fn is_at_margin(raw: Str) -> Bool {
+  line = raw.trim_prefix("\u{feff}")
+  has_content = not unicode.trim(line.cut('#').0).is_empty()
+  has_content and line.chars.first() is some(c) and not c.is_space()
 }
 
-// "Quarry #3 | Campanian" only lacks its keyword, and mustn't be read as a genus and a remark.
-fn hides_header(remark: Str, is_indented: Bool, scale: Timescale) -> Bool {
-  is_numbered = remark.get(0) is some('0'..='9')
-  if is_numbered and not is_indented { return has_bar_or_age(remark, scale) }
-  remark.has('|') and first_age(remark.split('|').list()[1..], scale) is not none
-}
-
-// Each field is what follows a bar, and is read up to any '#' in it.
-fn first_age(fields: [Str], scale: Timescale) -> Str? {
-  claim (result is none) == every field in fields { not scale.is_age(field.cut('#').0) }
-
-  for field in fields {
-    text = field.cut('#').0
-    if scale.is_age(text) { return unicode.trim(text) }
-  }
-
-  none
-}
-
-// This takes in "Site:" and "site5", which a good header can't begin with.
-fn starts_with_keyword(text: Str) -> Bool {
-  unicode.split_prefix_where(text, c => unicode.is_letter(c)).0.equals_no_case_ascii("site")
-}
-
-fn after_keyword(text: Str) -> Str? {
-  (keyword, rest) = unicode.split_prefix_where(unicode.trim(text), c => not c.is_space())
-  if keyword.equals_no_case_ascii("site") { rest } else { none }
-}
-
-// A comment can't begin until after the first bar, since a site may be called "Quarry #3".
+// A header's remark can't begin until after its first bar, since a site may be called "Quarry #3".
 fn parse_header(file: Str, line: Str, scale: Timescale) -> Site {
-  fields = line.split('|').list()
-  [start, dating, ..] = fields else fail Reason.bad_header
+  (start, some(dating)) = line.cut('|') else fail Reason.bad_header
   name = unicode.words(after_keyword(start) else fail Reason.bad_header).join(" ")
-  written_age = unicode.trim(dating.cut('#').0)
+  written_age = unicode.trim(dating.cut('|').0.cut('#').0)
   if name.is_empty() or written_age.is_empty() { fail Reason.bad_header }
 
   age = scale.resolve(written_age) catch e {
@@ -119,7 +86,58 @@ fn parse_header(file: Str, line: Str, scale: Timescale) -> Site {
   }
 
   // Another age may be the far end of a range, or belong to a header that has been joined on.
-  if first_age(fields[2..], scale) is some(second) { fail Reason.second_age(second) }
+  if first_age(line, scale, first_bar: 2) is some(second) { fail Reason.second_age(second) }
 
   Site { file, name, age }
+}
+
+fn after_keyword(text: Str) -> Str? {
+  (keyword, rest) = unicode.split_prefix_where(unicode.trim(text), c => not c.is_space())
+  if keyword.equals_no_case_ascii("site") { rest } else { none }
+}
+
+// This takes in "Site:" and "site5", which a good header can't begin with.
+fn starts_with_keyword(text: Str) -> Bool {
+  unicode.split_prefix_where(text, c => unicode.is_letter(c)).0.equals_no_case_ascii("site")
+}
+
+// "# site B | Danian" is a header that has been commented out, and "# site was flooded" isn't.
+fn is_whole_header(remark: Str, scale: Timescale) -> Bool {
+  text = unicode.trim_where(remark, c => c == '#' or c.is_space())
+  starts_with_keyword(text) and has_bar_or_age(text, scale)
+}
+
+// Whether the remark may be the rest of a header, which the '#' would hide.
+fn is_end_of_header(remark: Str, is_indented: Bool, scale: Timescale) -> Bool {
+  has_dating(remark, scale) or is_site_number(remark, is_indented, scale)
+}
+
+// A bar and then an age may end a header that lacks its keyword, as in "Quarry #B | Campanian", or
+// one that was joined on to the line, as in "  Aus # wornsite B | Campanian".
+fn has_dating(remark: Str, scale: Timescale) -> Bool {
+  remark.has('|') and first_age(remark, scale, first_bar: 1) is not none
+}
+
+// At the margin, a bar or an age is enough after a number, as in "Quarry #3 | Jurassic". In an
+// indented line, such as "  Aus bus #12 | worn", the number is a specimen's.
+fn is_site_number(remark: Str, is_indented: Bool, scale: Timescale) -> Bool {
+  not is_indented and remark.get(0) is some('0'..='9') and has_bar_or_age(remark, scale)
+}
+
+fn has_bar_or_age(text: Str, scale: Timescale) -> Bool { text.has('|') or scale.is_named_in(text) }
+
+// Returns the first age that stands by itself after a bar, up to the next bar or '#'. The bars are
+// counted from 1, and those before `first_bar` are passed over.
+fn first_age(text: Str, scale: Timescale, first_bar: Int) -> Str? {
+  claim (result is none) == every bar, field in text.split('|').list() {
+    bar < first_bar or not scale.is_age(field.cut('#').0)
+  }
+
+  for bar, field in text.split('|').list() {
+    if bar < first_bar { continue }
+    written = field.cut('#').0
+    if scale.is_age(written) { return unicode.trim(written) }
+  }
+
+  none
 }

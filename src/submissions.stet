@@ -28,7 +28,7 @@ pub fn parse(
     }
   }
 
-  // From a find up to the header that dates it, only blanks and comments stand at the margin.
+  // From a find up to the header that dates it, only blanks and remarks stand at the margin.
   spec raw_lines = with_plain_line_ends(text).lines()
   claim every find in result.finds {
     any top in 0..find.line - 1 {

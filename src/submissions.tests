@@ -273,7 +273,7 @@ test "a find needs a header" {
     == Submission { rejections: [Rejection { line: 1, reason: :no_header }] }
 }
 
-test "any line below a header is a find, a header, a comment or a rejection" (line: Text) {
+test "any line below a header is a find, a header, a remark or a rejection" (line: Text) {
   if line.chars.any(c => c is '\n'..='\r' | '\u{85}' | '\u{2028}' | '\u{2029}') { return }
   submission = submit("site A | Danian\n{line}")
   is_ignored = unicode.trim(line.trim_prefix("\u{feff}").cut('#').0).is_empty()
