@@ -1,7 +1,17 @@
 // What a submission's lines say, once their names and ages have been resolved.
-import ./names { Taxon }
+import ./names { Species }
 import ./spans { Span }
 import ./timescale { Interval }
+
+// How far a find was identified. A group is anything above a genus, such as a family.
+pub type Taxon = group(Text) | genus(Text) | species(Species)
+
+pub fn Taxon.genus_or_group(self) -> Str {
+  match self {
+    :group(name) | :genus(name) => name
+    :species(species) => species.genus
+  }
+}
 
 pub data Site { file: Text, name: Text, age: Interval }
 

@@ -2,8 +2,10 @@
 // its first '#', and its content is the text before that.
 import unicode
 import ./finds { Site }
-import ./names { Identification, Judge }
+import ./names { Identification }
 import ./rejections { Reason }
+import ./resolving { read_name }
+import ./taxa { Taxa }
 import ./timescale { Timescale }
 
 pub type Line =
@@ -16,12 +18,12 @@ pub type Line =
 
 // A header that's missed gives its finds the age of the site above, with no message. A find that's
 // taken for a header only gets some finds reported. So the signs of a header are tried first.
-pub fn read_line(file: Str, raw: Str, scale: Timescale, judge: Judge) -> Line {
+pub fn read_line(file: Str, raw: Str, scale: Timescale, taxa: Taxa?) -> Line {
   spec stated = unicode.trim(raw.trim_prefix("\u{feff}").cut('#').0)
 
   // Only a line with no content is passed over, and a name is all that's before the remark.
   claim (result is :blank | :disabled_header) == stated.is_empty()
-  claim if result is :name(_, found) { names.parse(stated, judge) == found }
+  claim if result is :name(_, found) { names.parse(stated) == found }
 
   // A line that has a bar, or stands at the margin, always ends the site above it.
   claim if stated.has('|') or is_at_margin(raw) { result is :header(_) | :faulty_header(_) }
@@ -55,7 +57,7 @@ pub fn read_line(file: Str, raw: Str, scale: Timescale, judge: Judge) -> Line {
   if is_end_of_header(remark, is_indented, scale) { return :faulty_header(:hidden_header) }
 
   // A name at the margin may be a place or an age, as "Upper bed" and "Danian" are.
-  if names.parse(content, judge) is some(found) {
+  if read_name(content, taxa) is some(found) {
     if not is_indented { return :faulty_header(:not_indented) }
     return :name(unicode.words(content).join(" "), found)
   }

@@ -1,7 +1,7 @@
 import ./samples
 
 fn read_one(raw: Str) -> Line {
-  read_line("in", raw, Timescale.parse(samples.intervals_csv), :by_form)
+  read_line("in", raw, Timescale.parse(samples.intervals_csv), taxa: none)
 }
 
 test "a line that could be read in two ways is taken by the earlier guess" {

@@ -2,25 +2,19 @@
 // that's left over might be a mark of doubt.
 import unicode
 
-// How far a find was identified. A group is anything above a genus, such as a family.
-pub type Taxon = group(Text) | genus(Text) | species(Species)
-
-pub fn Taxon.genus_or_group(self) -> Str {
-  match self {
-    :group(name) | :genus(name) => name
-    :species(species) => species.genus
-  }
-}
+// The form of a name, once its marks and any subgenus are set aside. Whether its first word is a
+// genus or a group is for resolving.stet to say.
+pub type Name =
+  | species(Species)  // Aus bus
+  | bare(Text)        // Aus, or Aus sp.
+  | indet(Text)       // Aus indet.
+  | gen_indet(Text)   // Aus gen. et sp. indet.
 
 pub data Species { genus: Text, epithet: Text }
 
 pub fn Species.name(self) -> Text { "{@genus} {@epithet}" }
 
-pub data Identification { taxon: Taxon, is_doubtful: Bool }
-
-// What tells a genus from a group. If a table is to, then "Aus indet." is read as "Aus sp." is, and
-// "Ausidae bus" as a species, for the table to judge.
-pub type Judge = by_form | by_table
+pub data Identification { name: Name, is_doubtful: Bool }
 
 const doubt_signs: List<Text> = ["(?)", "?", "\"", "'", "“", "”", "‘", "’"]
 
@@ -50,7 +44,7 @@ const hedging_words: List<Text> = [
 
 const family_endings: List<Text> = ["idae", "inae", "aceae"]
 
-pub fn parse(written: Str, judge: Judge = :by_form) -> Identification? {
+pub fn parse(written: Str) -> Identification? {
   // A name that has a mark of doubt anywhere is never sure. The marks are written out again here,
   // so that dropping one from a list above breaks the proof.
   claim if result is some(found) and not found.is_doubtful {
@@ -66,8 +60,8 @@ pub fn parse(written: Str, judge: Judge = :by_form) -> Identification? {
   unhedged = without_phrases(words, doubt_phrases)
   is_doubtful = doubt_signs.any(sign => written.contains(sign)) or unhedged.size < words.size
   if unhedged.any(word => holds_hedge(word)) { return none }
-  taxon = try parse_taxon(without_phrases(unhedged, neutral_phrases), is_doubtful, judge)
-  Identification { taxon, is_doubtful }
+  name = try parse_form(without_phrases(unhedged, neutral_phrases), is_doubtful)
+  Identification { name, is_doubtful }
 }
 
 spec fn is_hedge_at(words: [Text], at: Int) -> Bool {
@@ -87,12 +81,13 @@ spec fn is_word_at(words: [Text], at: Int, keyword: Str) -> Bool {
 pub fn parse_species(written: Str) -> Species? {
   [genus, epithet] = unicode.words(written) else return none
   if holds_hedge(genus) or holds_hedge(epithet) { return none }
-  if is_genus(genus) and is_epithet(epithet) { Species { genus, epithet } } else { none }
+  if not is_capitalized(genus) or ends_like_a_family(genus) { return none }
+  if is_epithet(epithet) { Species { genus, epithet } } else { none }
 }
 
 // Reads just a genus, or a genus and an epithet, with no marks.
-pub fn parse_plain(written: Str) -> Taxon? {
-  if is_genus(written) and is_name(written) { return :genus(written) }
+pub fn parse_plain(written: Str) -> Name? {
+  if is_name(written) and not ends_like_a_family(written) { return :bare(written) }
   :species(try parse_species(written))
 }
 
@@ -165,23 +160,18 @@ fn holds_hedge(word: Str) -> Bool {
   without_phrases(parts, doubt_phrases).size < parts.size or parts.any(part => holds_hedge(part))
 }
 
-fn parse_taxon(words: [Text], is_doubtful: Bool, judge: Judge) -> Taxon? {
-  name = try words.first()
-  if not is_capitalized(name) { return none }
+fn parse_form(words: [Text], is_doubtful: Bool) -> Name? {
+  first = try words.first()
+  if not is_capitalized(first) { return none }
   rest = if starts_with_subgenus(words[1..]) { words[4..] } else { words[1..] }
 
-  if is_phrase(rest, ["gen", "et", "sp", "indet"]) { return :group(name) }
-  is_indet = is_phrase(rest, ["indet"])
-  if is_indet and judge is :by_form { return :group(name) }
-  if is_indet or rest.is_empty() or is_unnamed_species(rest) {
-    return if is_genus(name) { :genus(name) } else { :group(name) }
-  }
-
-  if judge is :by_form and not is_genus(name) { return none }
+  if is_phrase(rest, ["gen", "et", "sp", "indet"]) { return :gen_indet(first) }
+  if is_phrase(rest, ["indet"]) { return :indet(first) }
+  if rest.is_empty() or is_unnamed_species(rest) { return :bare(first) }
 
   // Only a comparison, such as "Aus sp. cf. bus", has anything else before its epithet.
   if rest.size > 1 and not is_doubtful { return none }
-  :species(Species { genus: name, epithet: try find_epithet(name, rest) })
+  :species(Species { genus: first, epithet: try find_epithet(first, rest) })
 }
 
 // Accepts "sp.", "spp.", "sp. indet." and informal labels such as "sp. A" and "sp. 2".
@@ -212,8 +202,8 @@ fn is_capitalized(word: Str) -> Bool {
   word.size >= 2 and word[0] is 'A'..='Z' and word.bytes[1..].all(letter => letter is 'a'..='z')
 }
 
-pub fn is_genus(word: Str) -> Bool {
-  is_capitalized(word) and not family_endings.any(ending => word.ends_with(ending))
+pub fn ends_like_a_family(word: Str) -> Bool {
+  family_endings.any(ending => word.ends_with(ending))
 }
 
 fn starts_with_subgenus(words: [Text]) -> Bool {

@@ -1,4 +1,8 @@
-fn aus_bus() -> Taxon { :species(Species { genus: "Aus", epithet: "bus" }) }
+import ./resolving { read_name }
+import ./samples
+import ./taxa { Taxa }
+
+fn aus_bus() -> Name { :species(Species { genus: "Aus", epithet: "bus" }) }
 
 test "a species with no mark of doubt is certain" {
   written = each(
@@ -10,14 +14,14 @@ test "a species with no mark of doubt is certain" {
     "Aus bus s.s.",
     "Aus bus sensu stricto",
   )
-  expect parse(written) == Identification { taxon: aus_bus(), is_doubtful: false }
+  expect parse(written) == Identification { name: aus_bus(), is_doubtful: false }
 }
 
 test "every mark of doubt counts, wherever it stands" {
   mark =
     each("?", "(?)", "cf.", "cf", "Cf.", "aff.", "nr.", "ex gr.", "s.l.", "s. l.", "sensu lato")
   written = each("{mark} Aus bus", "Aus {mark} bus", "Aus bus {mark}")
-  expect parse(written) == Identification { taxon: aus_bus(), is_doubtful: true }
+  expect parse(written) == Identification { name: aus_bus(), is_doubtful: true }
 }
 
 test "marks may touch the name, and a comparison may repeat the genus" {
@@ -37,7 +41,7 @@ test "marks may touch the name, and a comparison may repeat the genus" {
     "Aus (Cus?) bus",
     "Aus (cf. Cus) bus",
   )
-  expect parse(written) == Identification { taxon: aus_bus(), is_doubtful: true }
+  expect parse(written) == Identification { name: aus_bus(), is_doubtful: true }
 }
 
 test "a find may be known only to its genus" {
@@ -51,25 +55,25 @@ test "a find may be known only to its genus" {
     "Aus sp. indet.",
     "Aus n. sp.",
   )
-  expect parse(written) == Identification { taxon: :genus("Aus"), is_doubtful: false }
-  expect parse("cf. {written}") == Identification { taxon: :genus("Aus"), is_doubtful: true }
+  expect parse(written) == Identification { name: :bare("Aus"), is_doubtful: false }
+  expect parse("cf. {written}") == Identification { name: :bare("Aus"), is_doubtful: true }
 }
 
-test "a higher group isn't a genus" {
-  (name, rest) = each(
-    ("Theropoda", " indet."),
-    ("Theropoda", " gen. et sp. indet."),
-    ("Ceratopsidae", ""),
-    ("Centrosaurinae", ""),
-    ("Pinaceae", " sp."),
+test "a name with no epithet is read alike, whether it's a genus's or a group's" {
+  word = each("Aus", "Theropoda", "Ceratopsidae", "Centrosaurinae", "Pinaceae")
+  (rest, name) = each(
+    ("", Name.bare(word)),
+    (" sp.", Name.bare(word)),
+    (" indet.", Name.indet(word)),
+    (" gen. et sp. indet.", Name.gen_indet(word)),
   )
-  expect parse(name + rest) == Identification { taxon: :group(name), is_doubtful: false }
+  expect parse(word + rest) == Identification { name, is_doubtful: false }
 }
 
 test "an epithet may have a hyphen, or begin like a mark" {
   epithet = each("c-album", "l-album", "c-affinis", "affinis", "spinosus", "dubius", "typus")
   expect parse("Aus {epithet}")
-    == Identification { taxon: :species(Species { genus: "Aus", epithet }), is_doubtful: false }
+    == Identification { name: :species(Species { genus: "Aus", epithet }), is_doubtful: false }
 }
 
 test "a hedge that's joined on by a hyphen isn't taken for part of an epithet" {
@@ -121,7 +125,6 @@ test "a name that isn't understood in full is refused" {
     "Aus (Cus Dus) bus",
     "Aus (bus)",
     "(Aus) bus",
-    "Ceratopsidae bus",
     "Aüs bus",
   )
   expect parse(written) is none
@@ -134,7 +137,7 @@ test "no line with a question mark is certain" (before: Text, after: Text) {
 }
 
 // Each `_` is a place where a mark may go.
-table Form      | template: Str                      | rank: Rank {
+table Form      | template: Str                      | kind: Kind {
   species       | "_Aus_ _bus_"                      | :species
   subgenus      | "_Aus_ (_Cus_) _bus_"              | :species
   new_species   | "_Aus_ _bus_ n._ sp._"             | :species
@@ -150,26 +153,28 @@ table Form      | template: Str                      | rank: Rank {
   numbered      | "_Aus_ sp._ 12_"                   | :genus
   undetermined  | "_Aus_ sp._ indet._"               | :genus
   unnamed       | "_Aus_ n. sp._"                    | :genus
-  group         | "_Theropoda_ _indet._"             | :group
-  spelled_out   | "_Theropoda_ gen. et sp._ indet._" | :group
-  family        | "_Ceratopsidae_"                   | :group
+  group         | "_Theropoda_ _indet._"             | :indet
+  spelled_out   | "_Theropoda_ gen. et sp._ indet._" | :gen_indet
+  family        | "_Ceratopsidae_"                   | :family
 }
 
-type Rank = species | genus | group
+type Kind = species | genus | indet | gen_indet | family
 
 // A comparison is only a name if it has a mark.
 fn Form.reading(self, is_doubtful: Bool) -> Identification? {
   if self is :repeated and not is_doubtful { return none }
-  Identification { taxon: @taxon(), is_doubtful }
+  Identification { name: @expected(), is_doubtful }
 }
 
 fn Form.places(self) -> Int { @template.count("_") }
 
-fn Form.taxon(self) -> Taxon {
-  match @rank {
+fn Form.expected(self) -> Name {
+  match @kind {
     :species => aus_bus()
-    :genus => :genus("Aus")
-    :group => :group(if self is :family { "Ceratopsidae" } else { "Theropoda" })
+    :genus => :bare("Aus")
+    :indet => :indet("Theropoda")
+    :gen_indet => :gen_indet("Theropoda")
+    :family => :bare("Ceratopsidae")
   }
 }
 
@@ -191,26 +196,27 @@ fn Form.written(self, hedges: [(Int, Text)]) -> Text {
   written
 }
 
-test "any one mark makes any form of name doubtful, and leaves its taxon alone" {
+test "any one mark makes any form of name doubtful, and changes nothing else" {
   for form in Form.all {
     expect parse(form.written([])) == form.reading(is_doubtful: false)
     for place in 0..form.places() {
       for mark in marks {
         written = form.written([(place, mark)])
         expect (written, parse(written))
-          == (written, Identification { taxon: form.taxon(), is_doubtful: true })
+          == (written, Identification { name: form.expected(), is_doubtful: true })
       }
     }
   }
 }
 
-test "for a table of taxa, 'indet.' is read as 'sp.' is, and every other form as before" {
+test "every form of name is read alike with and without a table of taxa, whatever its mark" {
+  listed = Taxa.parse(samples.taxa_csv)
   for form in Form.all {
     for place in 0..form.places() {
       for mark in marks + [""] {
         written = form.written([(place, mark)])
-        same = if form is :group { written.replace("indet.", "sp.") } else { written }
-        expect (written, parse(written, :by_table)) == (written, parse(same))
+        expect (written, read_name(written, listed)) == (written, parse(written))
+        expect (written, read_name(written, taxa: none)) == (written, parse(written))
       }
     }
   }
@@ -267,7 +273,7 @@ test "no word can follow a sure name, except an epithet after a genus or 'n. sp.
   for form in Form.all {
     if form is :genus | :only_subgenus | :unnamed { continue }
     written = "{form.written([])} {word}"
-    expect (written, parse(written)) == (written, none)
+    expect (written, read_name(written, taxa: none)) == (written, none)
   }
 }
 

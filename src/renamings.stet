@@ -1,6 +1,6 @@
 // The table of renamed species and sunk genera.
 import ./chains { Chains, Step, Times }
-import ./names { Species, Taxon }
+import ./names { Name, Species }
 import ./shortcuts { GenusRows, Shortcuts, SpeciesRows }
 import ./tables
 
@@ -56,7 +56,7 @@ fn Rows.of(rows: [tables.Row]) -> Rows {
   claim if succeeds {
     every from, step in result.genera {
       any row in rows {
-        row.line == step.line and names.parse_plain(row.cells[0]) == :genus(from)
+        row.line == step.line and names.parse_plain(row.cells[0]) == :bare(from)
       }
     }
   }
@@ -71,7 +71,7 @@ fn Rows.of(rows: [tables.Row]) -> Rows {
         first = known.species.get_or_insert(from, Step { to, line: row.line })
         if first.to != to { fail second_new_name(row, first.to.name(), first.line) }
       }
-      (:genus(from), :genus(to)) => {
+      (:bare(from), :bare(to)) => {
         first = known.genera.get_or_insert(from, Step { to, line: row.line })
         if first.to != to { fail second_new_name(row, first.to, first.line) }
       }
@@ -87,13 +87,13 @@ spec fn has_row(rows: Rows, row: tables.Row) -> Bool {
   match names.parse_plain(from) {
     some(:species(species)) =>
       rows.species.has(species) and names.parse_plain(to) == :species(rows.species[species].to)
-    some(:genus(genus)) =>
-      rows.genera.has(genus) and names.parse_plain(to) == :genus(rows.genera[genus].to)
+    some(:bare(genus)) =>
+      rows.genera.has(genus) and names.parse_plain(to) == :bare(rows.genera[genus].to)
     else => false
   }
 }
 
-fn parse_name(row: tables.Row, cell: Str) -> Taxon {
+fn parse_name(row: tables.Row, cell: Str) -> Name {
   names.parse_plain(cell)
     else fail row.error("'{cell}' isn't just a genus and a species, or just a genus")
 }

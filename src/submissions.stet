@@ -1,12 +1,13 @@
-// Reads contributors' files, in which each site's header is followed by what was found there.
+// Reads a contributor's file, and puts each find under the header of its site.
 import ./finds { Find, Site }
 import ./line_ends { with_plain_line_ends }
 import ./lines { Line, is_at_margin, read_line }
-import ./names { Judge, Species, Taxon }
+import ./names { Species }
 import ./ranges
 import ./rejections { Reason, Rejection }
-import ./renamings { Renamings, a_species_ends_where_its_rows_do, linked_names_end_together }
-import ./taxa { Rank, Taxa }
+import ./renamings { Renamings, linked_names_end_together }
+import ./resolving { can_count, is_listed_as, resolve, stands_for }
+import ./taxa { Taxa }
 import ./timescale { Timescale }
 
 pub data Submission { finds: List<Find> = [], rejections: List<Rejection> = [] }
@@ -32,19 +33,14 @@ pub fn parse(
   spec raw_lines = with_plain_line_ends(text).lines()
   claim every find in result.finds {
     any top in 0..find.line - 1 {
-      read_line(file, raw_lines[top], scale, judge_for(taxa)) is :header(site)
+      read_line(file, raw_lines[top], scale, taxa) is :header(site)
         and site == find.site
         and every below in top + 1..find.line { not is_at_margin(raw_lines[below]) }
     }
   }
 
-  lines =
-    with_plain_line_ends(text).lines().map(raw => read_line(file, raw, scale, judge_for(taxa)))
+  lines = with_plain_line_ends(text).lines().map(raw => read_line(file, raw, scale, taxa))
   place_finds(lines, renamings, taxa)
-}
-
-fn judge_for(taxa: Taxa?) -> Judge {
-  if taxa is none { :by_form } else { :by_table }
 }
 
 // Gives each name its site and its latest genus, or says why it's left out.
@@ -79,7 +75,7 @@ fn place_finds(take lines: List<Line>, renamings: Renamings, taxa: Taxa?) -> Sub
   // A name under a good header is only left out if its renamings never end, or the taxa rule it
   // out.
   claim every at, line in lines {
-    if line is :name(_, found) and has_site(lines, at) and can_count(found.taxon, renamings, taxa) {
+    if line is :name(_, found) and has_site(lines, at) and can_count(found.name, renamings, taxa) {
       any find in result.finds { find.line == at + 1 }
     }
   }
@@ -115,7 +111,7 @@ fn place_finds(take lines: List<Line>, renamings: Renamings, taxa: Taxa?) -> Sub
         site: heading.usable_site(),
         line: number,
         written,
-        taxon: counted_taxon(found.taxon, renamings, taxa),
+        taxon: resolve(found.name, renamings, taxa),
         is_doubtful: found.is_doubtful,
       }) catch reason {
         rejections.push(Rejection { line: number, reason })
@@ -156,7 +152,7 @@ pub proof fn a_renamed_species_counts_under_one_genus(
 }
 
 spec fn written_species(find: Find, lines: [Line]) -> Species? {
-  if lines.get(find.line - 1) is some(:name(_, found)) and found.taxon is :species(species) {
+  if lines.get(find.line - 1) is some(:name(_, found)) and found.name is :species(species) {
     species
   } else {
     none
@@ -165,14 +161,9 @@ spec fn written_species(find: Find, lines: [Line]) -> Species? {
 
 spec fn is_from_its_line(find: Find, lines: [Line], renamings: Renamings, taxa: Taxa?) -> Bool {
   some(:name(written, found)) = lines.get(find.line - 1) else return false
-  find.written == written and find.is_doubtful == found.is_doubtful and match found.taxon {
-    :species(species) =>
-      find.taxon is :species(counted) and renamings.latest_name(species) == counted
-    :genus(genus) => renamings.latest_genus(genus) is some(latest)
-      and find.taxon
-        == if is_listed_as(:group, latest, taxa) { :group(latest) } else { :genus(latest) }
-    :group(_) => find.taxon == found.taxon
-  }
+  find.written == written
+    and find.is_doubtful == found.is_doubtful
+    and stands_for(found.name, find.taxon, renamings, taxa)
 }
 
 // Nothing that might be a header comes between the lines at these two positions.
@@ -191,55 +182,10 @@ spec fn has_site(lines: [Line], at: Int) -> Bool {
   any top, line in lines { line is :header(_) and is_unbroken(lines, top, at) }
 }
 
-spec fn is_listed_as(rank: Rank, name: Str, taxa: Taxa?) -> Bool {
-  taxa is some(listed) and listed.rank(name) == rank
-}
-
-spec fn can_count(taxon: Taxon, renamings: Renamings, taxa: Taxa?) -> Bool {
-  match taxon {
-    :species(species) => renamings.latest_name(species) is some(latest)
-      and (taxa is none or is_listed_as(:genus, latest.genus, taxa))
-    :genus(genus) => renamings.latest_genus(genus) is some(latest)
-      and (taxa is none or is_listed_as(:genus, latest, taxa) or is_listed_as(:group, latest, taxa))
-    :group(group) => taxa is none or is_listed_as(:group, group, taxa)
-  }
-}
-
 fn Heading.usable_site(self) -> Frozen<Site> {
   match self {
     :site(site) => site
     :missing => fail Reason.no_header
     :unusable(line) => fail Reason.below_bad_header(line)
-  }
-}
-
-fn counted_taxon(taxon: Taxon, renamings: Renamings, taxa: Taxa?) -> Taxon {
-  latest = latest_taxon(taxon, renamings)
-  if taxa is some(listed) { listed_taxon(latest, listed) } else { latest }
-}
-
-fn latest_taxon(taxon: Taxon, renamings: Renamings) -> Taxon {
-  if taxon is :species(species) {
-    proof a_species_ends_where_its_rows_do(renamings, species)
-  }
-
-  match taxon {
-    :group(_) => taxon
-    :genus(genus) => :genus(renamings.latest_genus(genus) else fail Reason.circular_name(genus))
-    :species(species) =>
-      :species(renamings.latest_name(species) else fail Reason.circular_name(species.name()))
-  }
-}
-
-fn listed_taxon(take taxon: Taxon, taxa: Taxa) -> Taxon {
-  name = taxon.genus_or_group()
-  match taxa.rank(name) {
-    none => fail Reason.unlisted(name)
-    some(:genus) => if taxon is :group(_) { fail Reason.genus_as_group(name) } else { taxon }
-    some(:group) => if taxon is :species(species) {
-      fail Reason.group_with_epithet(species)
-    } else {
-      :group(name)
-    }
   }
 }

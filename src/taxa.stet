@@ -92,7 +92,7 @@ fn parse_rank(row: tables.Row) -> Rank {
     fail row.error("{name} has the rank '{rank}'; write 'genus' or a group's rank")
   }
 
-  if not names.is_genus(name) {
+  if names.ends_like_a_family(name) {
     fail row.error("{name} ends like a family, so it can't be a genus")
   }
 
