@@ -1,5 +1,5 @@
-// Reads the name on a find's line. A name that isn't understood in full is refused, since the part
-// that's left over might be a mark of doubt.
+// Reads the names of finds, and those in the tables. A name that isn't understood in full is
+// refused, since the part that's left over might be a mark of doubt.
 import unicode
 
 // The form of a name, once its marks and any subgenus are set aside. Whether its first word is a
@@ -77,22 +77,27 @@ spec fn is_word_at(words: [Text], at: Int, keyword: Str) -> Bool {
   words.get(at) is some(word) and is_keyword(word, keyword)
 }
 
-// Reads just a genus and an epithet, with no marks.
-pub fn parse_species(written: Str) -> Species? {
-  [genus, epithet] = unicode.words(written) else return none
-  if holds_hedge(genus) or holds_hedge(epithet) { return none }
-  if not is_capitalized(genus) or ends_like_a_family(genus) { return none }
-  if is_epithet(epithet) { Species { genus, epithet } } else { none }
-}
-
-// Reads just a genus, or a genus and an epithet, with no marks.
+// Reads a name in the table of renamings: just a genus, or a genus and an epithet, with no marks.
 pub fn parse_plain(written: Str) -> Name? {
   if is_name(written) and not ends_like_a_family(written) { return :bare(written) }
-  :species(try parse_species(written))
+
+  // These two words aren't tried as marks, so "Cf bus" passes, though no find could be read as it.
+  // Refusing it would stop runs on tables that are accepted today.
+  [genus, epithet] = unicode.words(written) else return none
+  if not is_proper_word(genus) or ends_like_a_family(genus) { return none }
+  if not is_epithet(epithet) or holds_hedge(epithet) { return none }
+  :species(Species { genus, epithet })
 }
 
-// Whether it's one capitalized word that a find could have.
-pub fn is_name(written: Str) -> Bool { is_capitalized(written) and parse(written) is not none }
+// Whether it's one capitalized word that a find could have. `parse` takes the marks out of a find
+// and refuses any other hedge, so neither can be left as its name.
+pub fn is_name(word: Str) -> Bool { is_proper_word(word) and not is_mark(word) }
+
+fn is_proper_word(word: Str) -> Bool { is_capitalized(word) and not holds_hedge(word) }
+
+fn is_mark(word: Str) -> Bool {
+  doubt_phrases.any(phrase => phrase is [mark] and is_keyword(word, mark))
+}
 
 // A period ends a word, so that "cf.horridus" is two. A parenthesis is a word by itself, so that
 // "(cf. Cus)" and "(Cus?)" are left the same as "(Cus)".

@@ -296,7 +296,23 @@ test "no jumble of a name's words is sure if it has a mark, or doubtful if it ha
 }
 
 test "a plain species has two words and no marks" {
-  expect parse_species("Aus bus") == Species { genus: "Aus", epithet: "bus" }
-  expect parse_species(each("Aus", "Aus sp", "Aus? bus", "Aus cf. bus", "Aus bus cus")) is none
-  expect parse_species(each("Aus cf-bus", "Aus bus-like", "Aus uncertain")) is none
+  expect parse_plain("Aus bus") == aus_bus()
+  expect parse_plain("Aus") == :bare("Aus")
+  expect parse_plain(each("Aus sp", "Aus? bus", "Aus cf. bus", "Aus bus cus")) is none
+  expect parse_plain(each("Aus cf-bus", "Aus bus-like", "Aus uncertain", "Probably bus")) is none
+}
+
+test "a word that's a mark isn't a name by itself, but passes in a plain species" {
+  expect not is_name(each("Cf", "Aff", "Nr"))
+  (genus, epithet) = each(("Cf", "bus"), ("Aus", "aff"))
+  expect parse_plain("{genus} {epithet}") == :species(Species { genus, epithet })
+}
+
+test "a capitalized word is a name in a table just if it's one in a find" {
+  for hedge in worded_hedges + ["aus", "sp", "indet", "nov", "affinis"] {
+    for part in hedge.split(' ') {
+      word = part[..1].upper_ascii() + part[1..]
+      expect (word, is_name(word)) == (word, parse(word) is not none)
+    }
+  }
 }

@@ -1,7 +1,8 @@
 fn with_rows(rows: Str) -> Renamings { Renamings.parse("old_name,new_name\n{rows}") }
 
 fn Renamings.latest(self, name: Str) -> Text? {
-  @latest_name(names.parse_species(name) else panic("a test's names are plain"))?.name()
+  some(:species(species)) = names.parse_plain(name) else panic("a test's names are plain species")
+  @latest_name(species)?.name()
 }
 
 test "a chain is followed to its end, in whatever order its rows come" {
