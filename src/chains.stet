@@ -54,23 +54,6 @@ pub fn Chains.latest_name(self, name: N) -> N? {
   }
 }
 
-// Whether the table's rows lead from one name to the other, in any number of steps or in none.
-pub spec fn Chains.links(self, from: N, to: N) -> Bool { leads_to(@steps, from, to) }
-
-pub spec fn Chains.replaces(self, name: N) -> Bool { @steps.has(name) }
-
-// A name has one latest name, from whichever point in its history it's looked up.
-pub proof fn linked_names_end_together<N: Key + Copy + Owned>(chains: Chains<N>, from: N, to: N) {
-  require chains.links(from, to)
-  claim chains.latest_name(from) == chains.latest_name(to)
-
-  prove every times: Times {
-    chains.latest_name(renamed(chains.steps, from, times.count)) == chains.latest_name(from)
-  } by {
-    keeps_latest_name(chains, from, times.count)
-  }
-}
-
 // Follows each renaming once, however long the chains are.
 pub fn follow_all<N: Key + Copy + Owned>(take steps: Map<N, Step<N>>) -> Chains<N> {
   claim identical(result.steps, old steps)

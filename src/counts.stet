@@ -141,25 +141,8 @@ spec fn is_bracketed(finds: [Find], interval: Span) -> Bool {
   }
 }
 
-// However many finds are dated to a broad interval, they add nothing to any count of a subdivision.
-pub proof fn broad_sites_count_in_no_subdivision(
-  genera: [Genus],
-  broad: Span,
-  intervals: [Span],
-  share: Share,
-) {
-  require every genus in genera {
-    every find in genus.finds { find.span() == broad }
-  }
-
-  claim every at, interval in intervals {
-    if interval.is_within(broad) and interval != broad {
-      count_genera(genera, intervals, share)[at] == Count {}
-    }
-  }
-}
-
-// Nor do they when they're mixed with other finds: each genus may gain or lose any number of them.
+// Finds that are dated to a broad interval add nothing to any count of a subdivision: each genus
+// may gain or lose any number of them, whether or not it has others.
 pub proof fn broad_sites_change_no_subdivision(
   a: [Genus],
   b: [Genus],

@@ -129,9 +129,3 @@ proof fn stays_in_circle<N: Key + Copy>(circle: Circle<N>, steps: Map<N, Step<N>
     circle.members.has(renamed(steps, circle.members[0], times.count))
   }
 }
-
-proof fn keeps_latest_name<N: Key + Copy + Owned>(chains: Chains<N>, from: N, times: Int) {
-  claim chains.latest_name(renamed(chains.steps, from, times)) == chains.latest_name(from)
-
-  if times > 0 { keeps_latest_name(chains, from, times - 1) }
-}
