@@ -1,60 +1,60 @@
 // Follows rows that each lead from one name to another, to where they end or go round in a circle.
-// It's written in terms of renamings, but serves for a taxon's parents too.
+// A row may lead from an old name to a new one, or from a taxon to its parent.
 part proofs/chains
 
-// Names that are each renamed to the next, and the last to the first. `line` is the first's row.
+// Names that each lead to the next, and the last to the first. `line` is the first's row.
 pub data Circle<N> { line: Int, members: List<N> }
 
 pub type Chains<N: Key + Copy + Owned> {
-  // Where each old name's chain of renamings ends, which is nowhere if it runs into a circle.
+  // Where the chain from each name that has a row ends, which is nowhere if it runs into a circle.
   ends: Map<N, End<N>>,
   pub readonly circles: List<Circle<N>>,
   pub readonly steps: Map<N, Step<N>>,  // These are the table's rows.
 }
-  // A name ends where the one that it's renamed to does.
-  claim every from, step in @steps { @latest_name(from) == @latest_name(step.to) }
+  // A name ends where the one that its row leads to does.
+  claim every from, step in @steps { @end_of(from) == @end_of(step.to) }
 
-  // Nothing counts under a name that has been replaced, and any other name stands.
+  // No chain ends at a name that has a row, and any other name is its own end.
   claim every name: N {
-    if @latest_name(name) is some(latest) { not @steps.has(latest) }
+    if @end_of(name) is some(last) { not @steps.has(last) }
   }
 
-  claim every name: N { @steps.has(name) or @latest_name(name) == name }
+  claim every name: N { @steps.has(name) or @end_of(name) == name }
 
-  // A name is only ever replaced by one that its own rows lead to, and has none only if they lead
-  // into a circle that's reported.
+  // A name's end is one that its own rows lead to, and it has none only if they lead into a circle
+  // that's listed.
   claim every from, _ in @steps {
-    match @latest_name(from) {
-      some(latest) => leads_to(@steps, from, latest)
+    match @end_of(from) {
+      some(last) => leads_to(@steps, from, last)
       none => leads_into(@steps, from, @circles)
     }
   }
 
-  // What's reported is a circle, and its members have no name to count under.
+  // What's listed is a circle, and its members have no end.
   claim every circle in @circles { is_circle(circle, @steps) }
   claim every circle in @circles {
-    every member in circle.members { @latest_name(member) is none }
+    every member in circle.members { @end_of(member) is none }
   }
 
-  // No circle is reported twice.
+  // No circle is listed twice.
   claim every i in 0..@circles.size {
     every j in 0..i { not @circles[j].members.has(@circles[i].members[0]) }
   }
 
-type End<N> = named(N) | circular
+type End<N> = ends_at(N) | circular
 
 pub data Step<N> { to: N, line: Int }
 
-// Returns none if the name's renamings never end.
-pub fn Chains.latest_name(self, name: N) -> N? {
+// Returns none if the name's rows lead into a circle.
+pub fn Chains.end_of(self, name: N) -> N? {
   match @ends.get(name) {
     none => name
-    some(:named(latest)) => latest
+    some(:ends_at(last)) => last
     some(:circular) => none
   }
 }
 
-// Follows each renaming once, however long the chains are.
+// Follows each row once, however long the chains are.
 pub fn follow_all<N: Key + Copy + Owned>(take steps: Map<N, Step<N>>) -> Chains<N> {
   claim identical(result.steps, old steps)
 
@@ -102,7 +102,7 @@ pub fn follow_all<N: Key + Copy + Owned>(take steps: Map<N, Step<N>>) -> Chains<
 
     prove every from, end in ends { is_reached(from, end, steps, circles) }
     spec last = at
-    end: End<N> = if came_round { :circular } else { ends.get(at) else :named(at) }
+    end: End<N> = if came_round { :circular } else { ends.get(at) else :ends_at(at) }
     proof leads_to_itself(steps, last)
     prove is_reached(last, end, steps, circles)
     prove every from in path { is_reached(from, end, steps, circles) } by {
@@ -123,15 +123,15 @@ pub fn follow_all<N: Key + Copy + Owned>(take steps: Map<N, Step<N>>) -> Chains<
   Chains { ends, circles, steps }
 }
 
-// Any name whose renamings come back to it is in a circle that's reported.
-pub proof fn every_circle_is_reported<N: Key + Copy + Owned>(chains: Chains<N>, name: N) {
+// Any name whose rows lead back to it is in a circle that's listed.
+pub proof fn every_circle_is_listed<N: Key + Copy + Owned>(chains: Chains<N>, name: N) {
   spec steps = chains.steps
 
   require steps.has(name), leads_to(steps, steps[name].to, name)
 
   claim chains.circles.any(circle => circle.members.has(name))
 
-  if chains.latest_name(name) is some(latest) { comes_back(steps, name, latest) }
+  if chains.end_of(name) is some(last) { comes_back(steps, name, last) }
   prove every circle in chains.circles {
     if leads_to(steps, name, circle.members[0]) { circle.members.has(name) }
   } by {
@@ -141,18 +141,18 @@ pub proof fn every_circle_is_reported<N: Key + Copy + Owned>(chains: Chains<N>, 
   }
 }
 
-// An old name ends where its new name does, and never at another old name.
+// A name with a row ends where the next name does, and never at one that has a row.
 spec fn is_settled<N: Key + Copy>(from: N, steps: Map<N, Step<N>>, ends: Map<N, End<N>>) -> Bool {
   step = steps.get(from) else return false
   end = ends.get(from) else return false
-  if end is :named(latest) and steps.has(latest) { return false }
-  if steps.has(step.to) { ends.get(step.to) == end } else { end == :named(step.to) }
+  if end is :ends_at(last) and steps.has(last) { return false }
+  if steps.has(step.to) { ends.get(step.to) == end } else { end == :ends_at(step.to) }
 }
 
-// What a name has become after some renamings. It stays at one that isn't renamed.
-pub spec fn renamed<N: Key + Copy>(steps: Map<N, Step<N>>, name: N, times: Int) -> N {
+// Where a name leads after some rows. It stays at one that has no row.
+pub spec fn followed<N: Key + Copy>(steps: Map<N, Step<N>>, name: N, times: Int) -> N {
   if times <= 0 { return name }
-  previous = renamed(steps, name, times - 1)
+  previous = followed(steps, name, times - 1)
   if steps.has(previous) { steps[previous].to } else { previous }
 }
 
@@ -160,7 +160,9 @@ pub spec data Times { count: Int }
 
 pub spec fn leads_to<N: Key + Copy>(steps: Map<N, Step<N>>, from: N, to: N) -> Bool {
   opaque
-  any times: Times { times.count >= 0 and renamed(steps, from, times.count) == to }
+  any times: Times {
+    times.count >= 0 and followed(steps, from, times.count) == to
+  }
 }
 
 pub spec fn leads_into<N: Key + Copy>(

@@ -28,7 +28,7 @@ pub type Renamings {
   }
 
 // Renamings that go round for ever. `line` is the row of the first name.
-pub data Circle { line: Int, names: List<Text> }
+pub data CircularRenaming { line: Int, names: List<Text> }
 
 // Many circles may share one long chain of genera, so a message only gives the start of that.
 const max_sunk_names_shown = 10
@@ -124,13 +124,13 @@ pub fn Renamings.latest_genus(self, genus: Text) -> Text? {
     none => chains.leads_into(@rows.genera, genus, @genera.circles)
   }
 
-  @genera.latest_name(genus)
+  @genera.end_of(genus)
 }
 
 // Returns none if the species's renamings never end.
 pub fn Renamings.latest_name(self, species: Species) -> Species? {
   // Once it's past the last of its own rows, a species goes wherever its genus does.
-  last = try @species.latest_name(@shortcuts.skip_to_own_row(species))
+  last = try @species.end_of(@shortcuts.skip_to_own_row(species))
   Species { genus: try @latest_genus(last.genus), epithet: last.epithet }
 }
 
@@ -185,7 +185,7 @@ pub proof fn a_species_ends_where_its_rows_do(renamings: Renamings, species: Spe
   start = renamings.shortcuts.skip_to_own_row(species)
   links_to_skip(renamings, species)
   if not renamings.replaces(species) { skip_steps(renamings, species) }
-  if renamings.species.latest_name(start) is some(last) {
+  if renamings.species.end_of(start) is some(last) {
     chains.leads_to_itself(renamings.species.steps, start)
     follows_own_rows(renamings, species, last)
     if renamings.latest_genus(last.genus) is some(genus) {
@@ -229,7 +229,7 @@ pub proof fn every_circle_is_reported(renamings: Renamings, species: Species, ne
   if renamings.latest_name(species) is some(latest) { never_ends(renamings, species, next, latest) }
   if renamings.rows.species.has(species) {
     skips_no_own_row(renamings, next, species)
-    chains.every_circle_is_reported(renamings.species, species)
+    chains.every_circle_is_listed(renamings.species, species)
   }
 }
 
@@ -262,9 +262,9 @@ pub proof fn every_listed_circle_is_real(renamings: Renamings) {
   }
 }
 
-pub fn Renamings.circles(self) -> List<Circle> {
-  @genera.circles.map(circle => Circle { line: circle.line, names: circle.members })
-    + @species.circles.map(circle => Circle {
+pub fn Renamings.circles(self) -> List<CircularRenaming> {
+  @genera.circles.map(circle => CircularRenaming { line: circle.line, names: circle.members })
+    + @species.circles.map(circle => CircularRenaming {
       line: circle.line,
       names: circle.members.flat_map(member => @rows.names_until_own_row(member)),
     })
@@ -282,4 +282,4 @@ fn Rows.names_until_own_row(self, member: Species) -> List<Text> {
   shown
 }
 
-pub fn Circle.description(self) -> Text { (@names + @names.first_items(1)).join(" -> ") }
+pub fn CircularRenaming.description(self) -> Text { (@names + @names.first_items(1)).join(" -> ") }

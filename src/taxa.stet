@@ -124,7 +124,7 @@ pub fn Taxa.group(self, name: Text) -> Group? {
   if @rank(name) != :group { return none }
   lineages = chains.follow_all(@parents.filter((child, _) => child != name))
   prove every other: Text {
-    (lineages.latest_name(other) == name) == @lies_within(other, name)
+    (lineages.end_of(other) == name) == @lies_within(other, name)
   } by {
     ends_at_the_cut(@parents, lineages, name, other)
   }
@@ -132,7 +132,8 @@ pub fn Taxa.group(self, name: Text) -> Group? {
   Group { name, lineages }
 }
 
-fn Group.has(self, name: Text) -> Bool { @lineages.latest_name(name) == @name }
+// The lineages stop at the group, so a name is in it if its own lineage ends there.
+fn Group.has(self, name: Text) -> Bool { @lineages.end_of(name) == @name }
 
 pub fn Group.own_finds(self, take finds: List<Find>) -> List<Find> {
   claim result == (old finds).filter(find => @has(find.taxon.genus_or_group()))

@@ -1,4 +1,4 @@
-// Lemmas about following renamings a row at a time.
+// Lemmas about following chains a row at a time.
 part of chains
 
 spec fn is_reached<N: Key + Copy>(
@@ -8,25 +8,25 @@ spec fn is_reached<N: Key + Copy>(
   circles: [Circle<N>],
 ) -> Bool {
   match end {
-    :named(latest) => leads_to(steps, from, latest)
+    :ends_at(last) => leads_to(steps, from, last)
     :circular => leads_into(steps, from, circles)
   }
 }
 
 proof fn leads_in<N: Key + Copy>(steps: Map<N, Step<N>>, from: N, times: Times) {
   require times.count >= 0
-  claim leads_to(steps, from, renamed(steps, from, times.count))
+  claim leads_to(steps, from, followed(steps, from, times.count))
 }
 
 pub proof fn leads_to_itself<N: Key + Copy>(steps: Map<N, Step<N>>, name: N) {
   claim leads_to(steps, name, name)
 }
 
-proof fn renamings_add_up<N: Key + Copy>(steps: Map<N, Step<N>>, from: N, a: Int, b: Int) {
+proof fn times_add_up<N: Key + Copy>(steps: Map<N, Step<N>>, from: N, a: Int, b: Int) {
   require a >= 0, b >= 0
-  claim renamed(steps, renamed(steps, from, a), b) == renamed(steps, from, a + b)
+  claim followed(steps, followed(steps, from, a), b) == followed(steps, from, a + b)
 
-  if b > 0 { renamings_add_up(steps, from, a, b - 1) }
+  if b > 0 { times_add_up(steps, from, a, b - 1) }
 }
 
 pub proof fn leads_through<N: Key + Copy>(steps: Map<N, Step<N>>, from: N, via: N, to: N) {
@@ -36,13 +36,13 @@ pub proof fn leads_through<N: Key + Copy>(steps: Map<N, Step<N>>, from: N, via: 
     every b: Times {
       if a.count >= 0
           and b.count >= 0
-          and renamed(steps, from, a.count) == via
-          and renamed(steps, via, b.count) == to {
+          and followed(steps, from, a.count) == via
+          and followed(steps, via, b.count) == to {
         leads_to(steps, from, to)
       }
     }
   } by {
-    renamings_add_up(steps, from, a.count, b.count)
+    times_add_up(steps, from, a.count, b.count)
   }
 }
 
@@ -65,7 +65,7 @@ proof fn reached_from_earlier<N: Key + Copy>(
   claim is_reached(from, end, steps, circles)
 
   match end {
-    :named(latest) => leads_through(steps, from, via, latest)
+    :ends_at(last) => leads_through(steps, from, via, last)
     :circular => prove every circle in circles {
       if circle.members.size > 0 and leads_to(steps, via, circle.members[0]) {
         leads_to(steps, from, circle.members[0])
@@ -85,7 +85,7 @@ proof fn stays_on_path<N: Key + Copy>(circle: Circle<N>, steps: Map<N, Step<N>>,
 proof fn comes_back_after<N: Key + Copy>(steps: Map<N, Step<N>>, name: N, times: Int) {
   require steps.has(name), leads_to(steps, steps[name].to, name)
 
-  spec later = renamed(steps, name, times)
+  spec later = followed(steps, name, times)
   claim steps.has(later) and leads_to(steps, steps[later].to, name)
 
   if times <= 0 { return }
@@ -100,7 +100,7 @@ proof fn comes_back<N: Key + Copy>(steps: Map<N, Step<N>>, name: N, later: N) {
   claim steps.has(later) and leads_to(steps, later, name)
 
   prove every times: Times {
-    if renamed(steps, name, times.count) == later {
+    if followed(steps, name, times.count) == later {
       steps.has(later) and leads_to(steps, steps[later].to, name)
     }
   } by {
@@ -113,12 +113,12 @@ proof fn leads_from_next<N: Key + Copy>(steps: Map<N, Step<N>>, from: N, to: N) 
   claim steps.has(from) and leads_to(steps, steps[from].to, to)
 
   prove every times: Times {
-    if times.count >= 0 and renamed(steps, from, times.count) == to {
+    if times.count >= 0 and followed(steps, from, times.count) == to {
       steps.has(from) and leads_to(steps, steps[from].to, to)
     }
   } by {
-    prove if not steps.has(from) { renamed(steps, from, times.count) == from }
-    renamings_add_up(steps, from, 1, times.count - 1)
+    prove if not steps.has(from) { followed(steps, from, times.count) == from }
+    times_add_up(steps, from, 1, times.count - 1)
   }
 }
 
@@ -126,6 +126,6 @@ proof fn stays_in_circle<N: Key + Copy>(circle: Circle<N>, steps: Map<N, Step<N>
   require is_circle(circle, steps), leads_to(steps, circle.members[0], name)
   claim circle.members.has(name)
   prove every times: Times {
-    circle.members.has(renamed(steps, circle.members[0], times.count))
+    circle.members.has(followed(steps, circle.members[0], times.count))
   }
 }

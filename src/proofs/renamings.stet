@@ -94,7 +94,7 @@ proof fn skip_steps(renamings: Renamings, from: Species) {
 }
 
 proof fn follows_own_rows_for(renamings: Renamings, from: Species, times: Int) {
-  spec later = chains.renamed(renamings.species.steps, renamings.skip(from), times)
+  spec later = chains.followed(renamings.species.steps, renamings.skip(from), times)
   claim renamings.links(from, later) and renamings.skip(later) == later
 
   if times <= 0 {
@@ -103,7 +103,7 @@ proof fn follows_own_rows_for(renamings: Renamings, from: Species, times: Int) {
   }
 
   follows_own_rows_for(renamings, from, times - 1)
-  previous = chains.renamed(renamings.species.steps, renamings.skip(from), times - 1)
+  previous = chains.followed(renamings.species.steps, renamings.skip(from), times - 1)
   if renamings.rows.species.get(previous) is some(step) {
     links_to_next(renamings, previous)
     links_through(renamings, from, previous, step.to)
@@ -119,7 +119,7 @@ proof fn follows_own_rows(renamings: Renamings, from: Species, to: Species) {
   claim renamings.links(from, to) and renamings.skip(to) == to
 
   prove every times: Times {
-    later = chains.renamed(steps, renamings.skip(from), times.count)
+    later = chains.followed(steps, renamings.skip(from), times.count)
     renamings.links(from, later) and renamings.skip(later) == later
   } by {
     follows_own_rows_for(renamings, from, times.count)
@@ -131,13 +131,13 @@ proof fn follows_genus_rows_for(renamings: Renamings, from: Species, times: Int)
 
   require not rows.species.has(renamings.skip(from))
 
-  spec later = Species { ..from, genus: chains.renamed(rows.genera, from.genus, times) }
+  spec later = Species { ..from, genus: chains.followed(rows.genera, from.genus, times) }
   claim renamings.links(from, later) and not rows.species.has(renamings.skip(later))
 
   if times <= 0 { return }
 
   follows_genus_rows_for(renamings, from, times - 1)
-  previous = Species { ..from, genus: chains.renamed(rows.genera, from.genus, times - 1) }
+  previous = Species { ..from, genus: chains.followed(rows.genera, from.genus, times - 1) }
   skip_steps(renamings, previous)
   links_to_next(renamings, previous)
   links_through(renamings, from, previous, later)
@@ -153,7 +153,7 @@ proof fn follows_genus_rows(renamings: Renamings, from: Species, genus: Text) {
     and not rows.species.has(Species { ..from, genus })
 
   prove every times: Times {
-    later = Species { ..from, genus: chains.renamed(rows.genera, from.genus, times.count) }
+    later = Species { ..from, genus: chains.followed(rows.genera, from.genus, times.count) }
     renamings.links(from, later) and not rows.species.has(renamings.skip(later))
   } by {
     follows_genus_rows_for(renamings, from, times.count)

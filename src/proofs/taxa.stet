@@ -15,14 +15,14 @@ proof fn follows_parents(
   times: Int,
 ) {
   require is_cut_at(lineages, parents, group)
-  claim chains.leads_to(parents, name, chains.renamed(lineages.steps, name, times))
-  claim lineages.latest_name(name) == group
-    or lineages.latest_name(name) == lineages.latest_name(chains.renamed(parents, name, times))
+  claim chains.leads_to(parents, name, chains.followed(lineages.steps, name, times))
+  claim lineages.end_of(name) == group
+    or lineages.end_of(name) == lineages.end_of(chains.followed(parents, name, times))
 
   if times <= 0 { return }
 
   follows_parents(parents, lineages, group, name, times - 1)
-  previous = chains.renamed(lineages.steps, name, times - 1)
+  previous = chains.followed(lineages.steps, name, times - 1)
   if lineages.steps.has(previous) { chains.leads_on(parents, name, previous) }
 }
 
@@ -33,12 +33,11 @@ proof fn ends_at_the_cut(
   name: Text,
 ) {
   require is_cut_at(lineages, parents, group)
-  claim (lineages.latest_name(name) == group) == chains.leads_to(parents, name, group)
+  claim (lineages.end_of(name) == group) == chains.leads_to(parents, name, group)
 
   prove every times: Times {
-    chains.leads_to(parents, name, chains.renamed(lineages.steps, name, times.count))
-      and (chains.renamed(parents, name, times.count) != group
-        or lineages.latest_name(name) == group)
+    chains.leads_to(parents, name, chains.followed(lineages.steps, name, times.count))
+      and (chains.followed(parents, name, times.count) != group or lineages.end_of(name) == group)
   } by {
     follows_parents(parents, lineages, group, name, times.count)
   }
