@@ -11,20 +11,26 @@ data Rows { species: SpeciesRows = Map(), genera: GenusRows = Map() }
 
 pub type Renamings {
   rows: Rows,
-  genera: Chains<Text>,
+  genus_chains: Chains<Text>,  // These follow the genera's rows alone.
   shortcuts: Shortcuts,
 
-  // These are the species's rows, each carried on by any genus rows that lead it to another.
-  species: Chains<Species>,
+  // These follow the species's rows, each carried on by any genus rows that lead it to another.
+  species_chains: Chains<Species>,
 }
-  claim identical(@genera.steps, @rows.genera)
+  claim identical(@genus_chains.steps, @rows.genera)
   claim every species: Species {
-    shortcuts.is_skip(@rows.species, @rows.genera, species, @shortcuts.skip_to_own_row(species))
+    shortcuts.is_shortcut(
+      @rows.species,
+      @rows.genera,
+      species,
+      @shortcuts.carry_to_own_row(species),
+    )
   }
 
-  claim every from, _ in @species.steps { @rows.species.has(from) }
+  claim every from, _ in @species_chains.steps { @rows.species.has(from) }
   claim every from, step in @rows.species {
-    @species.steps.get(from) == Step { to: @shortcuts.skip_to_own_row(step.to), line: step.line }
+    @species_chains.steps.get(from)
+      == Step { to: @shortcuts.carry_to_own_row(step.to), line: step.line }
   }
 
 // Renamings that go round for ever. `line` is the row of the first name.
@@ -105,14 +111,19 @@ fn second_new_name(row: tables.Row, first_name: Str, first_line: Int) -> tables.
 fn Renamings.following(take rows: Rows) -> Renamings {
   claim identical(result.rows, old rows)
 
-  genera = chains.follow_all(rows.genera)
-  skips = Shortcuts(rows.species, genera)
+  genus_chains = chains.follow_all(rows.genera)
+  new_shortcuts = Shortcuts(rows.species, genus_chains)
   var steps = Map<Species, Step<Species>>()
   for from, step in rows.species {
-    steps[from] = Step { to: skips.skip_to_own_row(step.to), line: step.line }
+    steps[from] = Step { to: new_shortcuts.carry_to_own_row(step.to), line: step.line }
   }
 
-  Renamings { rows, genera, shortcuts: skips, species: chains.follow_all(steps) }
+  Renamings {
+    rows,
+    genus_chains,
+    shortcuts: new_shortcuts,
+    species_chains: chains.follow_all(steps),
+  }
 }
 
 // Returns none if the genus's renamings never end.
@@ -121,16 +132,16 @@ pub fn Renamings.latest_genus(self, genus: Text) -> Text? {
   // into a circle that's listed.
   claim match result {
     some(latest) => chains.leads_to(@rows.genera, genus, latest) and not @sinks(latest)
-    none => chains.leads_into(@rows.genera, genus, @genera.circles)
+    none => chains.leads_into(@rows.genera, genus, @genus_chains.circles)
   }
 
-  @genera.end_of(genus)
+  @genus_chains.end_of(genus)
 }
 
 // Returns none if the species's renamings never end.
 pub fn Renamings.latest_name(self, species: Species) -> Species? {
   // Once it's past the last of its own rows, a species goes wherever its genus does.
-  last = try @species.end_of(@shortcuts.skip_to_own_row(species))
+  last = try @species_chains.end_of(@shortcuts.carry_to_own_row(species))
   Species { genus: try @latest_genus(last.genus), epithet: last.epithet }
 }
 
@@ -165,11 +176,12 @@ spec fn Renamings.goes_with_its_genus(self, species: Species) -> Bool {
 }
 
 spec fn Renamings.leads_into_listed_circle(self, species: Species) -> Bool {
-  (any circle in @species.circles { @links(species, circle.members[0]) }) or any later: Species {
-    @links(species, later)
-      and @goes_with_its_genus(later)
-      and chains.leads_into(@rows.genera, later.genus, @genera.circles)
-  }
+  (any circle in @species_chains.circles { @links(species, circle.members[0]) })
+    or any later: Species {
+      @links(species, later)
+        and @goes_with_its_genus(later)
+        and chains.leads_into(@rows.genera, later.genus, @genus_chains.circles)
+    }
 }
 
 // A species takes the name that its rows lead to, which has no row and no sunk genus. It only has
@@ -182,11 +194,11 @@ pub proof fn a_species_ends_where_its_rows_do(renamings: Renamings, species: Spe
 
   claim renamings.replaces(species) or renamings.latest_name(species) == species
 
-  start = renamings.shortcuts.skip_to_own_row(species)
-  links_to_skip(renamings, species)
-  if not renamings.replaces(species) { skip_steps(renamings, species) }
-  if renamings.species.end_of(start) is some(last) {
-    chains.leads_to_itself(renamings.species.steps, start)
+  start = renamings.shortcuts.carry_to_own_row(species)
+  links_to_shortcut(renamings, species)
+  if not renamings.replaces(species) { shortcut_after_a_row(renamings, species) }
+  if renamings.species_chains.end_of(start) is some(last) {
+    chains.leads_to_itself(renamings.species_chains.steps, start)
     follows_own_rows(renamings, species, last)
     if renamings.latest_genus(last.genus) is some(genus) {
       chains.leads_to_itself(renamings.rows.genera, last.genus)
@@ -194,8 +206,8 @@ pub proof fn a_species_ends_where_its_rows_do(renamings: Renamings, species: Spe
       links_through(renamings, species, last, Species { ..last, genus })
     }
   } else {
-    prove every circle in renamings.species.circles {
-      if chains.leads_to(renamings.species.steps, start, circle.members[0]) {
+    prove every circle in renamings.species_chains.circles {
+      if chains.leads_to(renamings.species_chains.steps, start, circle.members[0]) {
         renamings.links(species, circle.members[0])
       }
     } by {
@@ -222,49 +234,49 @@ pub proof fn every_circle_is_reported(renamings: Renamings, species: Species, ne
   require renamings.rows.next(species) == next, renamings.links(next, species)
   claim renamings.latest_name(species) is none and renamings.leads_into_listed_circle(species)
   claim if renamings.rows.species.has(species) {
-    renamings.species.circles.any(circle => circle.members.has(species))
+    renamings.species_chains.circles.any(circle => circle.members.has(species))
   }
 
   a_species_ends_where_its_rows_do(renamings, species)
   if renamings.latest_name(species) is some(latest) { never_ends(renamings, species, next, latest) }
   if renamings.rows.species.has(species) {
-    skips_no_own_row(renamings, next, species)
-    chains.every_circle_is_listed(renamings.species, species)
+    misses_no_own_row(renamings, next, species)
+    chains.every_circle_is_listed(renamings.species_chains, species)
   }
 }
 
 // Each member's own row, and then genus rows alone, lead to the next member.
 pub proof fn every_listed_circle_is_real(renamings: Renamings) {
   spec rows = renamings.rows
-  claim every circle in renamings.species.circles {
+  claim every circle in renamings.species_chains.circles {
     every at, member in circle.members {
       next = circle.members[if at + 1 < circle.members.size { at + 1 } else { 0 }]
       rows.species.has(member)
-        and shortcuts.drifts_to(rows.species, rows.genera, rows.species[member].to, next)
+        and shortcuts.is_carried_to(rows.species, rows.genera, rows.species[member].to, next)
     }
   }
 
-  claim every circle in renamings.species.circles {
+  claim every circle in renamings.species_chains.circles {
     circle.line == rows.species[circle.members[0]].line
   }
 
-  claim every circle in renamings.genera.circles { chains.is_circle(circle, rows.genera) }
+  claim every circle in renamings.genus_chains.circles { chains.is_circle(circle, rows.genera) }
 
   // None of them has a name to count under.
-  claim every circle in renamings.species.circles {
+  claim every circle in renamings.species_chains.circles {
     every member in circle.members { renamings.latest_name(member) is none }
   } by {
-    skip_steps(renamings, member)
+    shortcut_after_a_row(renamings, member)
   }
 
-  claim every circle in renamings.genera.circles {
+  claim every circle in renamings.genus_chains.circles {
     every member in circle.members { renamings.latest_genus(member) is none }
   }
 }
 
 pub fn Renamings.circles(self) -> List<CircularRenaming> {
-  @genera.circles.map(circle => CircularRenaming { line: circle.line, names: circle.members })
-    + @species.circles.map(circle => CircularRenaming {
+  @genus_chains.circles.map(circle => CircularRenaming { line: circle.line, names: circle.members })
+    + @species_chains.circles.map(circle => CircularRenaming {
       line: circle.line,
       names: circle.members.flat_map(member => @rows.names_until_own_row(member)),
     })

@@ -1,3 +1,22 @@
+test "a species is carried to the first genus in which it has a row" {
+  var sunk = Map<Text, Step<Text>>(), rows = Map<Species, Step<Species>>()
+  sunk["Aus"] = Step { to: "Bus", line: 1 }
+  sunk["Bus"] = Step { to: "Cus", line: 2 }
+  for (genus, epithet) in [("Aus", "alba"), ("Bus", "alba"), ("Cus", "rex")] {
+    rows[Species { genus, epithet }] = Step { to: Species { genus: "Xus", epithet }, line: 3 }
+  }
+
+  shortcuts = Shortcuts(rows, chains.follow_all(sunk))
+  (genus, epithet, stop) = each(
+    ("Aus", "alba", "Aus"),
+    ("Bus", "alba", "Bus"),
+    ("Aus", "rex", "Cus"),
+    ("Bus", "rex", "Cus"),
+    ("Aus", "nova", "Aus"),
+  )
+  expect shortcuts.carry_to_own_row(Species { genus, epithet }) == Species { genus: stop, epithet }
+}
+
 // Each of four genera is sunk into any of them, or isn't sunk. Each epithet has rows in a different
 // set of the genera, and between them they have every set.
 test "every table of four genera agrees with going a row at a time" {
@@ -21,7 +40,7 @@ test "every table of four genera agrees with going a row at a time" {
 
     for set in 0..16 {
       stop = trail.first_where(at => (set >> at) % 2 == 1) else start
-      expect shortcuts.skip_to_own_row(Species { genus, epithet: "e{set}" })
+      expect shortcuts.carry_to_own_row(Species { genus, epithet: "e{set}" })
         == Species { genus: all[stop], epithet: "e{set}" }
     }
   }

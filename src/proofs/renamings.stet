@@ -40,87 +40,89 @@ proof fn links_to_next(renamings: Renamings, from: Species) {
   links_in(renamings, from, Times { count: 1 })
 }
 
-proof fn links_to_drifted(renamings: Renamings, from: Species, times: Int) {
+proof fn links_to_carried(renamings: Renamings, from: Species, times: Int) {
   spec rows = renamings.rows
-  claim renamings.links(from, shortcuts.drifted(rows.species, rows.genera, from, times))
+  claim renamings.links(from, shortcuts.carried(rows.species, rows.genera, from, times))
 
   decreases times
 
   if times > 0 and not rows.species.has(from) and rows.next(from) is some(next) {
-    links_to_drifted(renamings, next, times - 1)
+    links_to_carried(renamings, next, times - 1)
   }
 }
 
-spec fn Renamings.skip(self, species: Species) -> Species { @shortcuts.skip_to_own_row(species) }
+spec fn Renamings.shortcut(self, species: Species) -> Species {
+  @shortcuts.carry_to_own_row(species)
+}
 
-proof fn links_to_skip(renamings: Renamings, from: Species) {
-  claim renamings.links(from, renamings.skip(from))
-  claim renamings.skip(renamings.skip(from)) == renamings.skip(from)
+proof fn links_to_shortcut(renamings: Renamings, from: Species) {
+  claim renamings.links(from, renamings.shortcut(from))
+  claim renamings.shortcut(renamings.shortcut(from)) == renamings.shortcut(from)
 
   rows = renamings.rows
   links_to_next(renamings, from)
-  skip_steps(renamings, renamings.skip(from))
-  if rows.species.has(renamings.skip(from)) {
+  shortcut_after_a_row(renamings, renamings.shortcut(from))
+  if rows.species.has(renamings.shortcut(from)) {
     prove every times: Times {
-      renamings.links(from, shortcuts.drifted(rows.species, rows.genera, from, times.count))
+      renamings.links(from, shortcuts.carried(rows.species, rows.genera, from, times.count))
     } by {
-      links_to_drifted(renamings, from, times.count)
+      links_to_carried(renamings, from, times.count)
     }
   }
 }
 
 // A species that a genus's row moves has the same row of its own ahead of it as before, or none.
-proof fn skip_steps(renamings: Renamings, from: Species) {
+proof fn shortcut_after_a_row(renamings: Renamings, from: Species) {
   spec rows = renamings.rows
   claim if not rows.species.has(from) and rows.next(from) is some(next) {
-    if rows.species.has(renamings.skip(next)) {
-      renamings.skip(from) == renamings.skip(next)
+    if rows.species.has(renamings.shortcut(next)) {
+      renamings.shortcut(from) == renamings.shortcut(next)
     } else {
-      renamings.skip(from) == from and renamings.skip(next) == next
+      renamings.shortcut(from) == from and renamings.shortcut(next) == next
     }
   } else {
-    renamings.skip(from) == from
+    renamings.shortcut(from) == from
   }
 
   if not rows.species.has(from) and rows.next(from) is some(next) {
-    shortcuts.skips_alike(
+    shortcuts.same_shortcut_a_row_later(
       rows.species,
       rows.genera,
       from,
-      renamings.skip(from),
-      renamings.skip(next),
+      renamings.shortcut(from),
+      renamings.shortcut(next),
     )
   }
 }
 
 proof fn follows_own_rows_for(renamings: Renamings, from: Species, times: Int) {
-  spec later = chains.followed(renamings.species.steps, renamings.skip(from), times)
-  claim renamings.links(from, later) and renamings.skip(later) == later
+  spec later = chains.followed(renamings.species_chains.steps, renamings.shortcut(from), times)
+  claim renamings.links(from, later) and renamings.shortcut(later) == later
 
   if times <= 0 {
-    links_to_skip(renamings, from)
+    links_to_shortcut(renamings, from)
     return
   }
 
   follows_own_rows_for(renamings, from, times - 1)
-  previous = chains.followed(renamings.species.steps, renamings.skip(from), times - 1)
+  previous = chains.followed(renamings.species_chains.steps, renamings.shortcut(from), times - 1)
   if renamings.rows.species.get(previous) is some(step) {
     links_to_next(renamings, previous)
     links_through(renamings, from, previous, step.to)
-    links_to_skip(renamings, step.to)
+    links_to_shortcut(renamings, step.to)
   }
 }
 
 proof fn follows_own_rows(renamings: Renamings, from: Species, to: Species) {
-  spec steps = renamings.species.steps
+  spec steps = renamings.species_chains.steps
 
-  require chains.leads_to(steps, renamings.skip(from), to)
+  require chains.leads_to(steps, renamings.shortcut(from), to)
 
-  claim renamings.links(from, to) and renamings.skip(to) == to
+  claim renamings.links(from, to) and renamings.shortcut(to) == to
 
   prove every times: Times {
-    later = chains.followed(steps, renamings.skip(from), times.count)
-    renamings.links(from, later) and renamings.skip(later) == later
+    later = chains.followed(steps, renamings.shortcut(from), times.count)
+    renamings.links(from, later) and renamings.shortcut(later) == later
   } by {
     follows_own_rows_for(renamings, from, times.count)
   }
@@ -129,16 +131,16 @@ proof fn follows_own_rows(renamings: Renamings, from: Species, to: Species) {
 proof fn follows_genus_rows_for(renamings: Renamings, from: Species, times: Int) {
   spec rows = renamings.rows
 
-  require not rows.species.has(renamings.skip(from))
+  require not rows.species.has(renamings.shortcut(from))
 
   spec later = Species { ..from, genus: chains.followed(rows.genera, from.genus, times) }
-  claim renamings.links(from, later) and not rows.species.has(renamings.skip(later))
+  claim renamings.links(from, later) and not rows.species.has(renamings.shortcut(later))
 
   if times <= 0 { return }
 
   follows_genus_rows_for(renamings, from, times - 1)
   previous = Species { ..from, genus: chains.followed(rows.genera, from.genus, times - 1) }
-  skip_steps(renamings, previous)
+  shortcut_after_a_row(renamings, previous)
   links_to_next(renamings, previous)
   links_through(renamings, from, previous, later)
 }
@@ -146,7 +148,7 @@ proof fn follows_genus_rows_for(renamings: Renamings, from: Species, times: Int)
 proof fn follows_genus_rows(renamings: Renamings, from: Species, genus: Text) {
   spec rows = renamings.rows
 
-  require not rows.species.has(renamings.skip(from)),
+  require not rows.species.has(renamings.shortcut(from)),
     chains.leads_to(rows.genera, from.genus, genus)
 
   claim renamings.links(from, Species { ..from, genus })
@@ -154,7 +156,7 @@ proof fn follows_genus_rows(renamings: Renamings, from: Species, genus: Text) {
 
   prove every times: Times {
     later = Species { ..from, genus: chains.followed(rows.genera, from.genus, times.count) }
-    renamings.links(from, later) and not rows.species.has(renamings.skip(later))
+    renamings.links(from, later) and not rows.species.has(renamings.shortcut(later))
   } by {
     follows_genus_rows_for(renamings, from, times.count)
   }
@@ -165,7 +167,7 @@ proof fn keeps_latest_name(renamings: Renamings, from: Species, times: Int) {
   decreases times
 
   if times > 0 and renamings.rows.next(from) is some(next) {
-    skip_steps(renamings, from)
+    shortcut_after_a_row(renamings, from)
     prove renamings.latest_name(next) == renamings.latest_name(from)
     keeps_latest_name(renamings, next, times - 1)
   }
@@ -203,36 +205,37 @@ proof fn never_ends(renamings: Renamings, species: Species, next: Species, later
   }
 }
 
-proof fn skips_no_own_row_in(renamings: Renamings, from: Species, to: Species, times: Int) {
+proof fn misses_no_own_row_in(renamings: Renamings, from: Species, to: Species, times: Int) {
   spec rows = renamings.rows
-  spec steps = renamings.species.steps
+  spec steps = renamings.species_chains.steps
 
   require rows.after(from, times) == to, rows.species.has(to)
 
-  claim chains.leads_to(steps, renamings.skip(from), to) and rows.species.has(renamings.skip(from))
+  claim chains.leads_to(steps, renamings.shortcut(from), to)
+    and rows.species.has(renamings.shortcut(from))
 
   decreases times
 
-  skip_steps(renamings, from)
+  shortcut_after_a_row(renamings, from)
   chains.leads_to_itself(steps, from)
   if times > 0 and rows.next(from) is some(next) {
-    skips_no_own_row_in(renamings, next, to, times - 1)
+    misses_no_own_row_in(renamings, next, to, times - 1)
     if rows.species.has(from) {
       chains.leads_on(steps, from, from)
-      chains.leads_through(steps, from, renamings.skip(next), to)
+      chains.leads_through(steps, from, renamings.shortcut(next), to)
     }
   }
 }
 
-proof fn skips_no_own_row(renamings: Renamings, from: Species, to: Species) {
+proof fn misses_no_own_row(renamings: Renamings, from: Species, to: Species) {
   require renamings.links(from, to), renamings.rows.species.has(to)
-  claim chains.leads_to(renamings.species.steps, renamings.skip(from), to)
+  claim chains.leads_to(renamings.species_chains.steps, renamings.shortcut(from), to)
 
   prove every times: Times {
     if renamings.rows.after(from, times.count) == to {
-      chains.leads_to(renamings.species.steps, renamings.skip(from), to)
+      chains.leads_to(renamings.species_chains.steps, renamings.shortcut(from), to)
     }
   } by {
-    skips_no_own_row_in(renamings, from, to, times.count)
+    misses_no_own_row_in(renamings, from, to, times.count)
   }
 }

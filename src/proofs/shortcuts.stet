@@ -1,57 +1,59 @@
-// Lemmas about the tree that each genus gets.
+// Lemmas about the stops from each genus.
 part of shortcuts
 
-// Whether `found` is the genus in which the species first has a row of its own.
-spec fn is_answer(rows: SpeciesRows, genera: GenusRows, species: Species, found: Text?) -> Bool {
+// Whether `found` is the genus in which the species first has a row of its own, if any.
+spec fn is_stop(rows: SpeciesRows, genera: GenusRows, species: Species, found: Text?) -> Bool {
   genus = found else return meets_no_row(rows, genera, species)
   rows.has(Species { ..species, genus })
-    and drifts_to(rows, genera, species, Species { ..species, genus })
+    and is_carried_to(rows, genera, species, Species { ..species, genus })
 }
 
-spec fn OwnRows.is_right(self, tree: Tree, genus: Text, genera: GenusRows) -> Bool {
+// Each epithet has the stop of that species of the genus.
+spec fn OwnRows.are_stops_from(self, stops: Stops, genus: Text, genera: GenusRows) -> Bool {
   opaque
-  every epithet, number in @numbers {
-    is_answer(@rows, genera, Species { genus, epithet }, tree.at(number))
+  every epithet, key in @epithet_keys {
+    is_stop(@rows, genera, Species { genus, epithet }, stops.at(key))
   }
 }
 
-spec fn OwnRows.extends(self, tree: Tree, later: Tree, genus: Text) -> Bool {
+// A species that has a row in the genus stops there, and any other keeps its later stop.
+spec fn OwnRows.extends(self, stops: Stops, later: Stops, genus: Text) -> Bool {
   opaque
-  every epithet, number in @numbers {
-    tree.at(number) == if @rows.has(Species { genus, epithet }) { genus } else { later.at(number) }
+  every epithet, key in @epithet_keys {
+    stops.at(key) == if @rows.has(Species { genus, epithet }) { genus } else { later.at(key) }
   }
 }
 
-// The tree is right for the member at this position, as far as the circle's last member.
-spec fn OwnRows.is_right_so_far(
+// These are the stops from the member at this position, as far as the circle's last member.
+spec fn OwnRows.are_stops_so_far(
   self,
-  tree: Tree,
+  stops: Stops,
   members: [Text],
   at: Int,
   genera: GenusRows,
 ) -> Bool {
   opaque
-  0 <= at <= members.size and every epithet, number in @numbers {
-    if tree.at(number) is none {
+  0 <= at <= members.size and every epithet, key in @epithet_keys {
+    if stops.at(key) is none {
       every i in at..members.size { not @rows.has(Species { genus: members[i], epithet }) }
     } else {
       at < members.size
-        and is_answer(@rows, genera, Species { genus: members[at], epithet }, tree.at(number))
+        and is_stop(@rows, genera, Species { genus: members[at], epithet }, stops.at(key))
     }
   }
 }
 
-proof fn drifts_in(rows: SpeciesRows, genera: GenusRows, species: Species, times: Times) {
-  claim drifts_to(rows, genera, species, drifted(rows, genera, species, times.count))
+proof fn carried_in(rows: SpeciesRows, genera: GenusRows, species: Species, times: Times) {
+  claim is_carried_to(rows, genera, species, carried(rows, genera, species, times.count))
 }
 
 pub proof fn stays(rows: SpeciesRows, genera: GenusRows, species: Species) {
   require rows.has(species) or not genera.has(species.genus)
-  claim every to: Species { drifts_to(rows, genera, species, to) == (to == species) }
+  claim every to: Species { is_carried_to(rows, genera, species, to) == (to == species) }
   claim meets_no_row(rows, genera, species) == not rows.has(species)
 }
 
-proof fn drifts_a_row_earlier(
+proof fn same_stop_a_row_earlier(
   rows: SpeciesRows,
   genera: GenusRows,
   species: Species,
@@ -61,18 +63,18 @@ proof fn drifts_a_row_earlier(
 
   spec next = Species { ..species, genus: genera[species.genus].to }
 
-  require is_answer(rows, genera, next, found)
+  require is_stop(rows, genera, next, found)
 
-  claim is_answer(rows, genera, species, found)
+  claim is_stop(rows, genera, species, found)
 
   if found is some(genus) {
     prove every times: Times {
-      drifts_to(rows, genera, species, drifted(rows, genera, next, times.count))
+      is_carried_to(rows, genera, species, carried(rows, genera, next, times.count))
     } by {
-      drifts_in(rows, genera, species, Times { count: max(times.count, 0) + 1 })
+      carried_in(rows, genera, species, Times { count: max(times.count, 0) + 1 })
     }
   } else {
-    prove every times: Times { not rows.has(drifted(rows, genera, species, times.count)) } by {
+    prove every times: Times { not rows.has(carried(rows, genera, species, times.count)) } by {
       never_has_row(rows, genera, next, Times { count: times.count - 1 })
     }
   }
@@ -80,57 +82,52 @@ proof fn drifts_a_row_earlier(
 
 proof fn never_has_row(rows: SpeciesRows, genera: GenusRows, species: Species, times: Times) {
   require meets_no_row(rows, genera, species)
-  claim not rows.has(drifted(rows, genera, species, times.count))
+  claim not rows.has(carried(rows, genera, species, times.count))
 }
 
-proof fn is_right_a_row_earlier(
+proof fn stops_a_row_earlier(
   own: OwnRows,
   genera: GenusRows,
   genus: Text,
-  later: Tree,
-  tree: Tree,
+  later: Stops,
+  stops: Stops,
 ) {
-  require genera.has(genus), own.is_right(later, genera[genus].to, genera)
-  require own.extends(tree, later, genus)
-  claim own.is_right(tree, genus, genera)
+  require genera.has(genus), own.are_stops_from(later, genera[genus].to, genera)
+  require own.extends(stops, later, genus)
+  claim own.are_stops_from(stops, genus, genera)
 
-  prove every epithet, number in own.numbers {
-    is_answer(own.rows, genera, Species { genus, epithet }, tree.at(number))
+  prove every epithet, key in own.epithet_keys {
+    is_stop(own.rows, genera, Species { genus, epithet }, stops.at(key))
   } by {
     species = Species { genus, epithet }
     if not own.rows.has(species) {
-      drifts_a_row_earlier(own.rows, genera, species, later.at(number))
+      same_stop_a_row_earlier(own.rows, genera, species, later.at(key))
     }
   }
 }
 
-proof fn is_right_further_round(
+proof fn stops_further_round(
   own: OwnRows,
   genera: GenusRows,
   circle: Circle<Text>,
   at: Int,
-  later: Tree,
-  tree: Tree,
+  later: Stops,
+  stops: Stops,
 ) {
   require chains.is_circle(circle, genera), 0 <= at < circle.members.size
-  require own.is_right_so_far(later, circle.members, at + 1, genera)
-  require own.extends(tree, later, circle.members[at])
-  claim own.is_right_so_far(tree, circle.members, at, genera)
+  require own.are_stops_so_far(later, circle.members, at + 1, genera)
+  require own.extends(stops, later, circle.members[at])
+  claim own.are_stops_so_far(stops, circle.members, at, genera)
 
-  prove every epithet, number in own.numbers {
-    tree.at(number) is none
-      or is_answer(
-        own.rows,
-        genera,
-        Species { genus: circle.members[at], epithet },
-        tree.at(number),
-      )
+  prove every epithet, key in own.epithet_keys {
+    stops.at(key) is none
+      or is_stop(own.rows, genera, Species { genus: circle.members[at], epithet }, stops.at(key))
   } by {
     species = Species { genus: circle.members[at], epithet }
     if own.rows.has(species) {
       stays(own.rows, genera, species)
-    } else if later.at(number) is not none {
-      drifts_a_row_earlier(own.rows, genera, species, later.at(number))
+    } else if later.at(key) is not none {
+      same_stop_a_row_earlier(own.rows, genera, species, later.at(key))
     }
   }
 }
@@ -148,7 +145,7 @@ proof fn goes_round(
     not rows.has(Species { genus: circle.members[i], epithet })
   }
 
-  claim not rows.has(drifted(rows, genera, Species { genus: circle.members[at], epithet }, times))
+  claim not rows.has(carried(rows, genera, Species { genus: circle.members[at], epithet }, times))
   decreases times
 
   if times <= 0 { return }
@@ -162,17 +159,17 @@ proof fn goes_round(
   )
 }
 
-proof fn is_right_all_round(own: OwnRows, genera: GenusRows, circle: Circle<Text>, tree: Tree) {
-  require chains.is_circle(circle, genera), own.is_right_so_far(tree, circle.members, 0, genera)
-  claim own.is_right(tree, circle.members[0], genera)
+proof fn stops_all_round(own: OwnRows, genera: GenusRows, circle: Circle<Text>, stops: Stops) {
+  require chains.is_circle(circle, genera), own.are_stops_so_far(stops, circle.members, 0, genera)
+  claim own.are_stops_from(stops, circle.members[0], genera)
 
-  prove every epithet, number in own.numbers {
-    is_answer(own.rows, genera, Species { genus: circle.members[0], epithet }, tree.at(number))
+  prove every epithet, key in own.epithet_keys {
+    is_stop(own.rows, genera, Species { genus: circle.members[0], epithet }, stops.at(key))
   } by {
-    if tree.at(number) is none {
+    if stops.at(key) is none {
       prove every times: Times {
         not own.rows.has(
-          drifted(own.rows, genera, Species { genus: circle.members[0], epithet }, times.count)
+          carried(own.rows, genera, Species { genus: circle.members[0], epithet }, times.count)
         )
       } by {
         goes_round(own.rows, genera, circle, epithet, 0, times.count)
@@ -182,18 +179,23 @@ proof fn is_right_all_round(own: OwnRows, genera: GenusRows, circle: Circle<Text
 }
 
 proof fn keeps_epithet(rows: SpeciesRows, genera: GenusRows, species: Species, times: Int) {
-  claim drifted(rows, genera, species, times).epithet == species.epithet
+  claim carried(rows, genera, species, times).epithet == species.epithet
 }
 
-proof fn skips_rightly(shortcuts: Shortcuts, own: OwnRows, genera: GenusRows, species: Species) {
-  require identical(shortcuts.numbers, own.numbers)
-  require every genus, tree in shortcuts.ahead { own.is_right(tree, genus, genera) }
-  require every genus, _ in genera { shortcuts.ahead.has(genus) }
-  claim is_skip(own.rows, genera, species, shortcuts.skip_to_own_row(species))
+proof fn stops_give_the_shortcut(
+  shortcuts: Shortcuts,
+  own: OwnRows,
+  genera: GenusRows,
+  species: Species,
+) {
+  require identical(shortcuts.epithet_keys, own.epithet_keys)
+  require every genus, stops in shortcuts.stops_from { own.are_stops_from(stops, genus, genera) }
+  require every genus, _ in genera { shortcuts.stops_from.has(genus) }
+  claim is_shortcut(own.rows, genera, species, shortcuts.carry_to_own_row(species))
 
-  if not own.numbers.has(species.epithet) {
+  if not own.epithet_keys.has(species.epithet) {
     prove every times: Times {
-      not own.rows.has(drifted(own.rows, genera, species, times.count))
+      not own.rows.has(carried(own.rows, genera, species, times.count))
     } by {
       keeps_epithet(own.rows, genera, species, times.count)
     }
@@ -201,8 +203,8 @@ proof fn skips_rightly(shortcuts: Shortcuts, own: OwnRows, genera: GenusRows, sp
 }
 
 proof fn meets_one_row(rows: SpeciesRows, genera: GenusRows, species: Species, a: Int, b: Int) {
-  require rows.has(drifted(rows, genera, species, a)), rows.has(drifted(rows, genera, species, b))
-  claim drifted(rows, genera, species, a) == drifted(rows, genera, species, b)
+  require rows.has(carried(rows, genera, species, a)), rows.has(carried(rows, genera, species, b))
+  claim carried(rows, genera, species, a) == carried(rows, genera, species, b)
   decreases a
 
   if a > 0 and b > 0 and not rows.has(species) and genera.has(species.genus) {
@@ -216,53 +218,53 @@ proof fn meets_one_row(rows: SpeciesRows, genera: GenusRows, species: Species, a
   }
 }
 
-proof fn has_one_answer(
+proof fn has_one_stop(
   rows: SpeciesRows,
   genera: GenusRows,
   species: Species,
   to: Species,
   found: Text?,
 ) {
-  require is_skip(rows, genera, species, to), is_answer(rows, genera, species, found)
+  require is_shortcut(rows, genera, species, to), is_stop(rows, genera, species, found)
   claim to == Species { ..species, genus: found else species.genus }
 
   prove every a: Times {
     every b: Times {
-      first = drifted(rows, genera, species, a.count)
-      second = drifted(rows, genera, species, b.count)
+      first = carried(rows, genera, species, a.count)
+      second = carried(rows, genera, species, b.count)
       not rows.has(first) or not rows.has(second) or first == second
     }
   } by {
-    if rows.has(drifted(rows, genera, species, a.count))
-        and rows.has(drifted(rows, genera, species, b.count)) {
+    if rows.has(carried(rows, genera, species, a.count))
+        and rows.has(carried(rows, genera, species, b.count)) {
       meets_one_row(rows, genera, species, a.count, b.count)
     }
   }
 }
 
-// A species skips to the same row before and after a genus's row moves it, or else to none.
-pub proof fn skips_alike(
+// A species is carried to the same row before and after a genus's row moves it, or else to none.
+pub proof fn same_shortcut_a_row_later(
   rows: SpeciesRows,
   genera: GenusRows,
   species: Species,
   to: Species,
   next_to: Species,
 ) {
-  require not rows.has(species), genera.has(species.genus), is_skip(rows, genera, species, to)
+  require not rows.has(species), genera.has(species.genus), is_shortcut(rows, genera, species, to)
 
   spec next = Species { ..species, genus: genera[species.genus].to }
 
-  require is_skip(rows, genera, next, next_to)
+  require is_shortcut(rows, genera, next, next_to)
 
   claim to == if rows.has(next_to) { next_to } else { species }
 
   prove every times: Times {
-    drifted(rows, genera, next, times.count).epithet == species.epithet
+    carried(rows, genera, next, times.count).epithet == species.epithet
   } by {
     keeps_epithet(rows, genera, next, times.count)
   }
 
   found: Text? = if rows.has(next_to) { next_to.genus } else { none }
-  drifts_a_row_earlier(rows, genera, species, found)
-  has_one_answer(rows, genera, species, to, found)
+  same_stop_a_row_earlier(rows, genera, species, found)
+  has_one_stop(rows, genera, species, to, found)
 }
