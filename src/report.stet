@@ -1,9 +1,7 @@
-// Lays out the results as tables.
-import csv
-import printf
-import unicode
+// Says what each table of results holds. layout.stet writes them out.
 import ./counts { Share }
 import ./finds { Find }
+import ./layout { Table, numbers, words }
 import ./ranges { Appearance, Genus, Range }
 import ./spans { Span, format_ma }
 import ./timescale { Interval }
@@ -17,19 +15,6 @@ pub table Section | title: Str {
 
 // The finds are as long as the input, so they're only listed on request.
 pub const usual_sections: List<Section> = [:ranges, :appearances, :counts]
-
-data Column { heading: Text, align: unicode.Align }
-
-// An empty cell means that there's no such value.
-type Table { columns: List<Column>, rows: List<List<Text>> }
-
-fn words(headings: [Text]) -> List<Column> {
-  headings.map(heading => Column { heading, align: :left })
-}
-
-fn numbers(headings: [Text]) -> List<Column> {
-  headings.map(heading => Column { heading, align: :right })
-}
 
 fn span_cells(span: Span) -> List<Text> { [format_ma(span.older), format_ma(span.younger)] }
 
@@ -147,53 +132,4 @@ pub fn Results.text(self, sections: [Section]) -> Text {
   sections.map(section => "{section.title}\n{@table(section).aligned()}").join("\n")
 }
 
-// Contributors choose the names of sites, so no cell is left for a spreadsheet to run as a formula.
-pub fn Results.csv(self, section: Section) -> Text {
-  var contents = @table(section)
-  var writer = new_writer(), text = ""
-  writer.append_to(edit text, (edit out) => out.write_row(contents.headings()))
-  for edit row in contents.rows {
-    for edit cell in row { make_printable(edit cell) }
-    if is_plain_but_for_doubt(row) {
-      text.add(plain_line(row))
-    } else {
-      writer.append_to(edit text, (edit out) => out.write_row(row))
-    }
-  }
-
-  text
-}
-
-fn new_writer() -> csv.Writer { csv.Writer.for_people(',', line_ending: :lf) }
-
-fn plain_line(row: [Text]) -> Text { row.join(",") + "\n" }
-
-// The writer quotes a whole row if a cell starts with any punctuation, which "?Aus" doesn't need.
-fn is_plain_but_for_doubt(row: [Text]) -> Bool {
-  if not row.any(cell => cell.starts_with("?")) { return false }
-  unmarked = row.map(cell => copy cell.trim_prefix("?"))
-  var writer = new_writer()
-  writer.write_row(unmarked)
-  writer.take_text() == plain_line(unmarked)
-}
-
-// These are invisible, and common in Hebrew and Arabic.
-const direction_marks: List<Text> = ["\u{200e}", "\u{200f}", "\u{61c}"]
-
-// Does what unicode.format_table does to a cell of an aligned table.
-fn make_printable(edit cell: Text) {
-  if not cell.chars.any(c => c.is_unsafe_to_print()) { return }
-  for mark in direction_marks { cell = cell.replace(mark, "") }
-  cell = printf.replace_control_chars(cell)
-}
-
-fn Table.headings(self) -> List<Text> { @columns.map(column => column.heading) }
-
-fn Table.aligned(self) -> Text {
-  var lines: List<List<Text>> = [@headings()]
-  for row in @rows {
-    lines.push(row.map(cell => if cell.is_empty() { "-" } else { cell }))
-  }
-
-  unicode.format_table(lines, @columns.map(column => column.align))
-}
+pub fn Results.csv(self, section: Section) -> Text { @table(section).csv() }

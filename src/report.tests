@@ -1,3 +1,4 @@
+import csv
 import ./sample_finds { sure }
 
 // Has the text in every cell that comes from the input.
