@@ -1,6 +1,22 @@
 // The example, and the command line. The other tests of the whole command are in command/.
 import server/scenarios { CommandResult }
-import ./command/tool { example_finds, example_report, expect_table, run_tool }
+import ./command/tool { example_finds, example_intervals, example_report, expect_table, run_tool }
+
+const readme: Str = embed "../README.md"
+const example_pits: Str = embed "../example/pits.txt"
+
+test "README.md's first run has the input and the output that it shows" with scenarios {
+  arguments = "-i example/intervals.csv example/pits.txt"
+  result = run_tool(arguments, files: [
+    ("example/intervals.csv", example_intervals),
+    ("example/pits.txt", example_pits),
+  ])
+  expect result.exit_code == 0 and readme.contains("out/fossil-ranges {arguments}\n")
+  for text in [example_intervals, example_pits, result.stdout[..]] {
+    indented = text.lines().map(line => if line.is_empty() { "\n" } else { "    {line}\n" })
+    expect readme.contains("\n\n{indented.join("")}\n")
+  }
+}
 
 test "the example" with scenarios {
   expect run_tool("-i i.csv -r r.csv example/finds.txt") == CommandResult { stdout: example_report }

@@ -3,7 +3,7 @@ import server/scenarios { CommandResult, run_command, write_file }
 import ../main
 import ../samples
 
-const example_intervals: Str = embed "../../example/intervals.csv"
+pub const example_intervals: Str = embed "../../example/intervals.csv"
 pub const example_renamings: Str = embed "../../example/renamings.csv"
 pub const example_finds: Str = embed "../../example/finds.txt"
 pub const example_report: Str = embed "../../test/example.out"

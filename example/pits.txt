@@ -1,0 +1,5 @@
+site North Pit | Campanian
+  Aus bus
+  cf. Cus
+site South Pit | Danian
+  Aus sp.
