@@ -79,6 +79,8 @@
 - Dates are from 0 up, with at most six decimals.
 - An age with a qualifier, such as `late Campanian` or `Campanian?`, is refused unless the table lists it.
 - A range of intervals may be in either order, and takes in both and all the time between them.
+- Dates are compared exactly. If the Maastrichtian ends at 66 and the Danian starts at 66.04, they
+  overlap, so a sure find in each gives no certain range.
 - Two intervals with the same dates are the same stretch of time, and have the same counts.
 - An interval that starts or ends with a site's age, and is shorter, is still a subdivision of it.
 
@@ -86,6 +88,7 @@
 
 - The first row that isn't on one line, whether for a line end or for a quote that isn't closed, is
   reported ahead of any other mistake in its table. A table that isn't UTF-8 is refused before that.
+- An empty line or a row of blank cells is passed over, but a line of nothing but spaces is a mistake.
 - A missing column is reported at line 1, even if blank lines come before the headings.
 - In the table of taxa, a mistake within a row or a repeated name is reported first, then a bad parent,
   and then a group that's its own ancestor.
